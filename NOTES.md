@@ -1,0 +1,19 @@
+# Notes
+
+## Open questions about the spec
+- **May any splice steal?** Figures that are a dance by themselves fit into any gap of any dance, so
+  every meld would also be a steal, with nothing to work out. Here such a splice is refused.
+- **Can a dance be stolen for ever?** If so, one dance swallows the table and the last thief wins.
+  Here a dance of four bars or more is finished, and can't be stolen.
+- **How does the game end?** Going out would leave players waiting with one or two cards and nothing
+  to hunt for. Here hands are topped up, the game ends with the stock, and the most bars win.
+
+## Rules that must always hold
+1. Every dance on the table, performed in order, brings all six dancers home on a whole number of
+   bars, and any run of my cards that does so can be laid.
+2. When my meld is rejected, I'm shown exactly who ended up in the wrong place, and where.
+3. Every card is in exactly one hand, pile or dance.
+4. A refused move leaves the cards and the turn as they were.
+5. A dance only changes hands by a splice, which keeps its figures in their order.
+6. The computer plays by my rules, and never sees my hand or the stock.
+7. The computer doesn't discard a card that I seem to need while it holds one that I don't.

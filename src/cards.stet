@@ -1,0 +1,65 @@
+// The cards: eight figures, at one, two or three hops, in three copies each.
+import ./figures { Figure }
+
+pub type Hops = Int where 1 <= it <= 3
+pub type CopyNumber = Int where 1 <= it <= 3
+
+// Players never see `copy_number`. It tells apart cards that look alike.
+pub data Card { figure: Figure, hops: Hops, copy_number: CopyNumber = 1 }
+
+const deck_size = 72
+
+// The card's position in an unshuffled deck, which is also the order of a sorted hand.
+pub fn Card.rank(self) -> Int { Int(@figure) * 9 + (@hops - 1) * 3 + (@copy_number - 1) }
+
+pub fn Card.title(self) -> Text { "{@figure.title}/{@hops}" }
+
+pub fn deck() -> List<Card> {
+  claim result.size == deck_size
+  claim every card: Card { result.count_of(card) == 1 }
+
+  var cards = List<Card>()
+  for rank in 0..deck_size {
+    invariant every card: Card { cards.count_of(card) == Int(card.rank() < rank) }
+
+    cards.push(Card {
+      figure: Figure.all[rank / 9],
+      hops: rank / 3 % 3 + 1,
+      copy_number: rank % 3 + 1,
+    })
+  }
+
+  cards
+}
+
+// Returns what's left of a hand, or none if a played card isn't in it or is played twice.
+pub fn remaining(hand: [Card], played: [Card]) -> List<Card>? {
+  claim (result is not none) == every card: Card { played.count_of(card) <= hand.count_of(card) }
+  claim if result is some(rest) {
+    every card: Card {
+      rest.count_of(card) + played.count_of(card) == hand.count_of(card)
+    }
+  }
+
+  var left = copy hand
+  for at, next in played {
+    invariant every card: Card {
+      left.count_of(card) + played[..at].count_of(card) == hand.count_of(card)
+    }
+
+    _ = left.remove(try left.find(next))
+  }
+
+  left
+}
+
+test "the deck has 72 different cards, in order of rank" {
+  expect deck().map(card => card.rank()) == List.filled_by(72, rank => rank)
+}
+
+test "a card can only be played from the hand, and only once" {
+  [a, b, c, d, ..] = deck() else panic("the deck is larger than this")
+  expect remaining([a, b, c], [c, a]) == [b]
+  expect remaining([a, b, c], [d]) is none
+  expect remaining([a, b, c], [a, a]) is none
+}

@@ -1,0 +1,157 @@
+// The state of a game, and the moves that change it. Both players go through `Game.play`.
+import random
+import ./cards { Card, deck, remaining }
+import ./dances { Dance, dances_home }
+
+pub const hand_size = 7
+
+pub type Player = human | computer
+
+pub fn Player.rival(self) -> Player {
+  match self {
+    :human => :computer
+    :computer => :human
+  }
+}
+
+pub type Phase = drawing | playing | over
+
+pub data Meld { owner: Player, dance: Dance }
+
+pub type Move = draw | pick_up | lay(List<Card>) | discard(Card)
+
+pub type Refusal = game_over | draw_first | already_drawn | no_discard | not_in_hand
+
+// The top of a pile is the end of its list.
+pub type Game {
+  stock: List<Card>,
+  discards: List<Card>,
+  hands: [List<Card>; 2],
+  pub readonly melds: List<Meld> = [],
+  pub readonly turn: Player = :human,
+  pub readonly phase: Phase = :drawing,
+}
+  // Every card is in exactly one hand, pile or meld.
+  claim every card: Card {
+    @stock.count_of(card)
+        + @discards.count_of(card)
+        + @hands[0].count_of(card)
+        + @hands[1].count_of(card)
+        + @melds.sum(meld => meld.dance.cards.count_of(card))
+      == 1
+  }
+  // A player who has to draw always can.
+  claim if @phase == :drawing { not @stock.is_empty() }
+
+pub fn Game.deal(seed: Int) -> Game {
+  var stock = deck(), rng = random.new(seed)
+  rng.shuffle(edit stock)
+
+  var human_hand = List<Card>(), computer_hand = List<Card>()
+  top_up(edit human_hand, edit stock)
+  top_up(edit computer_hand, edit stock)
+  face_up = stock.remove(stock.size - 1)
+  Game { stock, discards: [face_up], hands: [human_hand, computer_hand] }
+}
+
+// Fills a hand as far as the stock allows, and sorts it.
+fn top_up(edit hand: List<Card>, edit stock: List<Card>) {
+  claim every card: Card {
+    hand.count_of(card) + stock.count_of(card)
+      == (old hand).count_of(card) + (old stock).count_of(card)
+  }
+
+  claim stock.size >= (old stock).size - hand_size
+
+  while hand.size < hand_size and not stock.is_empty() { hand.push(stock.remove(stock.size - 1)) }
+  hand.sort_by(card => card.rank())
+}
+
+// Makes a move for the player whose turn it is.
+pub fn Game.play(edit self, move: Move) {
+  claim if fails { identical(self, old self) }
+  claim if move is :lay(run) { succeeds == (old self).can_lay(run) }
+
+  if @phase == :over { fail Refusal.game_over }
+  is_draw = move is :draw | :pick_up
+  if is_draw and @phase == :playing { fail Refusal.already_drawn }
+  if not is_draw and @phase == :drawing { fail Refusal.draw_first }
+
+  match move {
+    :draw => @draw()
+    :pick_up => @pick_up()
+    :lay(run) => @lay(run)
+    :discard(card) => @discard(card)
+  }
+
+  if move is :discard(_) or @hands[Int(@turn)].is_empty() { @end_turn() }
+}
+
+spec fn Game.can_lay(self, run: [Card]) -> Bool {
+  @phase == :playing
+    and dances_home(run)
+    and every card: Card { run.count_of(card) <= @hands[Int(@turn)].count_of(card) }
+}
+
+fn Game.draw(edit self) {
+  card = @stock.pop() else panic("the game ends when the stock runs out")
+  @hands[Int(@turn)].push(card)
+  @phase = :playing
+}
+
+fn Game.pick_up(edit self) {
+  card = @discards.pop() else fail Refusal.no_discard
+  @hands[Int(@turn)].push(card)
+  @phase = :playing
+}
+
+fn Game.lay(edit self, run: [Card]) {
+  rest = remaining(@hands[Int(@turn)], run) else fail Refusal.not_in_hand
+  dance = Dance.of(run)
+  @hands[Int(@turn)] = rest
+  @melds.push(Meld { owner: @turn, dance })
+}
+
+fn Game.discard(edit self, card: Card) {
+  @hands[Int(@turn)] = remaining(@hands[Int(@turn)], [card]) else fail Refusal.not_in_hand
+  @discards.push(card)
+}
+
+fn Game.end_turn(edit self) {
+  top_up(edit @hands[Int(@turn)], edit @stock)
+  @turn = @turn.rival()
+  @phase = if @stock.is_empty() { :over } else { :drawing }
+}
+
+// All that one player can see.
+pub data View {
+  player: Player,
+  phase: Phase,
+  hand: List<Card>,
+  top_discard: Card?,
+  stock_size: Size,
+  melds: List<Meld>,
+}
+
+pub fn Game.view(self, player: Player) -> View {
+  View {
+    player,
+    phase: @phase,
+    hand: @hands[Int(player)],
+    top_discard: @discards.last(),
+    stock_size: @stock.size,
+    melds: @melds,
+  }
+}
+
+// Games that differ only in the rival's hand and the cards of the stock look the same.
+pub proof fn view_hides_other_cards(a: Game, b: Game, player: Player) {
+  require a.hands[Int(player)] == b.hands[Int(player)] and a.stock.size == b.stock.size
+  require a.discards == b.discards and a.melds == b.melds and a.phase == b.phase
+  claim a.view(player) == b.view(player)
+}
+
+// A player scores a point for each bar of the dances that they own.
+pub fn View.score(self, player: Player) -> Int {
+  @melds.sum(meld => if meld.owner == player { meld.dance.bars() } else { 0 })
+}

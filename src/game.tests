@@ -1,0 +1,64 @@
+import ./dances { NotADance }
+import ./helpers { card_of, run_of }
+
+// A game in which the human has drawn, and all the other cards are in the stock.
+fn holding(hand: Str, melds: List<Meld> = []) -> Game {
+  dealt = run_of(hand) + melds.flat_map(meld => meld.dance.cards)
+  Game {
+    stock: deck().filter(card => not dealt.has(card)),
+    discards: [],
+    hands: [run_of(hand), []],
+    melds,
+    phase: :playing,
+  }
+}
+
+test "a deal gives each player seven cards, and turns one up" (seed: Int) {
+  game = Game.deal(seed)
+  expect (game.hands[0].size, game.hands[1].size, game.discards.size) == (7, 7, 1)
+  expect game == Game.deal(seed)
+}
+
+test "a turn is one draw and then one discard" {
+  var game = Game.deal(1)
+  card = game.hands[0][0]
+  expect game.play(:discard(card)) fails :draw_first
+  game.play(:draw)
+  expect game.play(each(Move.draw, Move.pick_up)) fails :already_drawn
+  expect game.play(:discard(game.hands[1][0])) fails :not_in_hand
+  game.play(:discard(card))
+
+  expect (game.turn, game.phase) == (:computer, :drawing)
+  game.play(:pick_up)
+  expect game.view(:computer).hand.last() == card
+}
+
+test "a dance scores its bars, and the hand is topped up after the discard" {
+  var game = holding("cross_over/3 half_hey/2 half_rounds/3 middles/1")
+  expect game.play(:lay(run_of("cross_over/3 middles/1"))) fails NotADance { .. }
+  expect game.play(:lay(run_of("half_hey/2 half_hey/2"))) fails :not_in_hand
+  game.play(:lay(run_of("cross_over/3 half_hey/2 half_rounds/3")))
+  view = game.view(:human)
+  expect (view.score(:human), view.score(:computer), view.hand.size) == (2, 0, 1)
+
+  game.play(:discard(card_of("middles/1")))
+  expect game.hands[0].size == 7
+}
+
+test "laying the last card ends the turn with no discard" {
+  var game = holding("middles/1 middles/3")
+  game.play(:lay(run_of("middles/1 middles/3")))
+  expect (game.turn, game.hands[0].size) == (:computer, 7)
+  expect game.play(:pick_up) fails :no_discard
+}
+
+test "the game ends after the turn that empties the stock" {
+  var game = Game.deal(1)
+  for _ in 0..57 {
+    game.play(:draw)
+    game.play(:discard(game.view(game.turn).hand[0]))
+  }
+
+  expect game.phase == :over
+  expect game.play(:pick_up) fails :game_over
+}

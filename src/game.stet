@@ -2,6 +2,7 @@
 import random
 import ./cards { Card, deck, remaining }
 import ./dances { Dance, dances_home }
+import ./splices { is_splice }
 
 pub const hand_size = 7
 
@@ -18,9 +19,21 @@ pub type Phase = drawing | playing | over
 
 pub data Meld { owner: Player, dance: Dance }
 
-pub type Move = draw | pick_up | lay(List<Card>) | discard(Card)
+pub type Move =
+  | draw
+  | pick_up
+  | lay(List<Card>)
+  | splice(meld: Size, woven: List<Card>)
+  | discard(Card)
 
-pub type Refusal = game_over | draw_first | already_drawn | no_discard | not_in_hand
+pub type Refusal =
+  | game_over
+  | draw_first
+  | already_drawn
+  | no_discard
+  | not_in_hand
+  | no_such_dance
+  | own_dance
 
 // The top of a pile is the end of its list.
 pub type Game {
@@ -71,6 +84,8 @@ fn top_up(edit hand: List<Card>, edit stock: List<Card>) {
 pub fn Game.play(edit self, move: Move) {
   claim if fails { identical(self, old self) }
   claim if move is :lay(run) { succeeds == (old self).can_lay(run) }
+  claim if move is :splice(at, woven) { succeeds == (old self).can_splice(at, woven) }
+  claim if succeeds { changes_melds(move, old @turn, old @melds, @melds) }
 
   if @phase == :over { fail Refusal.game_over }
   is_draw = move is :draw | :pick_up
@@ -81,16 +96,41 @@ pub fn Game.play(edit self, move: Move) {
     :draw => @draw()
     :pick_up => @pick_up()
     :lay(run) => @lay(run)
+    :splice(at, woven) => @splice(at, woven)
     :discard(card) => @discard(card)
   }
 
   if move is :discard(_) or @hands[Int(@turn)].is_empty() { @end_turn() }
 }
 
-spec fn Game.can_lay(self, run: [Card]) -> Bool {
+spec fn Game.can_play(self, played: [Card]) -> Bool {
   @phase == :playing
-    and dances_home(run)
-    and every card: Card { run.count_of(card) <= @hands[Int(@turn)].count_of(card) }
+    and every card: Card { played.count_of(card) <= @hands[Int(@turn)].count_of(card) }
+}
+
+spec fn Game.can_lay(self, run: [Card]) -> Bool { @can_play(run) and dances_home(run) }
+
+spec fn Game.can_splice(self, at: Size, woven: [Card]) -> Bool {
+  meld = @melds.get(at) else return false
+  meld.owner != @turn
+    and @can_play(woven.filter(card => not meld.dance.cards.has(card)))
+    and is_splice(meld.dance, woven)
+}
+
+// A lay adds one dance for the player, a splice replaces one, and the others stay as they are.
+spec fn changes_melds(move: Move, player: Player, before: [Meld], after: [Meld]) -> Bool {
+  match move {
+    :lay(run) => after.last() is some(meld)
+      and meld.owner == player
+      and meld.dance.cards == run
+      and after == before + [meld]
+    :splice(at, woven) => at < before.size
+      and after.get(at) is some(meld)
+      and meld.owner == player
+      and meld.dance.cards == woven
+      and after == before.with_item_at(at, meld)
+    :draw | :pick_up | :discard(_) => after == before
+  }
 }
 
 fn Game.draw(edit self) {
@@ -110,6 +150,17 @@ fn Game.lay(edit self, run: [Card]) {
   dance = Dance.of(run)
   @hands[Int(@turn)] = rest
   @melds.push(Meld { owner: @turn, dance })
+}
+
+fn Game.splice(edit self, at: Size, woven: [Card]) {
+  meld = @melds.get(at) else fail Refusal.no_such_dance
+  if meld.owner == @turn { fail Refusal.own_dance }
+
+  extra = splices.added(meld.dance, woven)
+  rest = remaining(@hands[Int(@turn)], extra) else fail Refusal.not_in_hand
+  dance = splices.splice(meld.dance, woven)
+  @hands[Int(@turn)] = rest
+  @melds[at] = Meld { owner: @turn, dance }
 }
 
 fn Game.discard(edit self, card: Card) {

@@ -62,3 +62,17 @@ test "the game ends after the turn that empties the stock" {
   expect game.phase == :over
   expect game.play(:pick_up) fails :game_over
 }
+
+test "a splice from the hand steals a rival's dance" {
+  rivals = Meld { owner: :computer, dance: Dance.of(run_of("cross_over/1 cross_over/3")) }
+  var game = holding("circle_left/1 circle_left/3 middles/1", [rivals])
+  woven = run_of("cross_over/1 circle_left/1 cross_over/3 circle_left/3")
+  unheld = run_of("cross_over/1 circle_right/1 cross_over/3 circle_right/3")
+  expect game.play(:splice(1, woven)) fails :no_such_dance
+  expect game.play(:splice(0, unheld)) fails :not_in_hand
+
+  game.play(:splice(0, woven))
+  view = game.view(:human)
+  expect (view.score(:human), view.score(:computer), view.hand) == (2, 0, run_of("middles/1"))
+  expect game.play(:splice(0, woven)) fails :own_dance
+}

@@ -1,0 +1,47 @@
+// What makes a splice: extra figures woven into a dance, so that it's still a dance.
+import ./cards { Card }
+import ./dances { Dance, dances_home, is_dance }
+
+// Without this limit, one dance would swallow the table and the last thief would win.
+pub const finished_bars = 4
+
+pub type BadSplice = finished | figures_changed | nothing_added | dance_of_its_own
+
+pub fn is_finished(dance: Dance) -> Bool { dance.bars() >= finished_bars }
+
+// The cards that `woven` adds to a dance, in the order that they're performed.
+pub fn added(dance: Dance, woven: [Card]) -> List<Card> {
+  woven.filter(card => not dance.cards.has(card))
+}
+
+pub spec fn is_splice(dance: Dance, woven: [Card]) -> Bool {
+  extra = woven.filter(card => not dance.cards.has(card))
+  dance.cards.sum(card => card.hops) < 16
+    and woven.filter(card => dance.cards.has(card)) == dance.cards
+    and extra.size > 0
+    and not dances_home(extra)
+    and dances_home(woven)
+}
+
+// `woven` is the whole new run, with the old figures and the extra ones.
+pub fn splice(dance: Dance, woven: [Card]) -> Dance {
+  claim succeeds == is_splice(dance, woven)
+  claim if succeeds { result.cards == woven }
+  claim if succeeds {
+    every card: Card {
+      woven.count_of(card) == dance.cards.count_of(card) + added(dance, woven).count_of(card)
+    }
+  }
+
+  if is_finished(dance) { fail BadSplice.finished }
+  if woven.filter(card => dance.cards.has(card)) != dance.cards { fail BadSplice.figures_changed }
+
+  extra = added(dance, woven)
+  if extra.is_empty() { fail BadSplice.nothing_added }
+
+  longer = Dance.of(woven)
+
+  // One dance fits into any gap of another, which would make every meld a free steal.
+  if is_dance(extra) { fail BadSplice.dance_of_its_own }
+  longer
+}

@@ -1,0 +1,56 @@
+import ./dances { Dance, is_dance }
+import ./game { Game }
+import ./helpers { run_of }
+
+// The slow and obvious search: every way to insert up to `most` of the cards into a run.
+fn every_insertion(run: [Card], hand: [Card], most: Int) -> List<List<Card>> {
+  if hand.is_empty() or most == 0 { return [copy run] }
+
+  var runs = every_insertion(run, hand[1..], most)
+  for at in 0..=run.size {
+    runs.append(every_insertion(run[..at] + [hand[0]] + run[at..], hand[1..], most - 1))
+  }
+
+  runs
+}
+
+fn choices(runs: [List<Card>], hand: [Card]) -> Set<List<Card>> {
+  Set.of(runs.map(run => hand.filter(card => run.has(card))))
+}
+
+fn is_accepted(dance: Dance, woven: [Card]) -> Bool {
+  _ = splices.splice(dance, woven) catch _ { return false }
+  true
+}
+
+test "it finds the same dances as trying every order" {
+  hand = Game.deal(each(0..20)).view(:human).hand
+  most = each(2, 3, 7)
+  found = weavings(hand, [], most)
+  expect found.all(run => is_dance(run))
+  expect choices(found, hand)
+    == choices(every_insertion([], hand, most).filter(run => is_dance(run)), hand)
+}
+
+test "it finds the same splices as trying every gap" {
+  dance = Dance.of(run_of(each("middles/1 middles/3", "cross_over/3 half_hey/2 half_rounds/3")))
+  hand = Game.deal(each(0..10)).view(:human).hand.filter(card => not dance.cards.has(card))
+  most = each(2, 4)
+  found = weavings(hand, dance.cards, most)
+  expected = every_insertion(dance.cards, hand, most).filter(run => is_accepted(dance, run))
+  expect found.all(run => is_accepted(dance, run))
+  expect choices(found, hand) == choices(expected, hand)
+}
+
+test "it only splices into a rival's unfinished dances" {
+  open = Dance.of(run_of("cross_over/1 cross_over/3"))
+  finished = Dance.of(run_of("half_hey/3 half_hey/3' middles/3 middles/3' middles/2 middles/2'"))
+  melds = [
+    Meld { owner: :computer, dance: open },
+    Meld { owner: :human, dance: finished },
+    Meld { owner: :human, dance: open },
+  ]
+  found =
+    plays(run_of("circle_left/1 circle_left/3"), :computer, melds, Reach { lay: 2, splice: 2 })
+  expect found is [Play { move: :splice(2, _), bars: 2, stolen_bars: 1, .. }]
+}

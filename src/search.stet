@@ -1,7 +1,7 @@
 // Searches a hand for dances and splices. It only proposes them, and `Game.play` decides.
-import ./cards { Card }
+import ./cards { Card, Hops }
 import ./dances { hops, hops_per_bar }
-import ./figures { Formation, home }
+import ./figures { Figure, Formation, home }
 import ./game { Meld, Move, Player }
 import ./splices
 
@@ -37,6 +37,13 @@ pub fn plays(hand: [Card], player: Player, melds: [Meld], reach: Reach) -> List<
   }
 
   found
+}
+
+// Returns a card that would make a dance if it came after the run, if any would.
+pub fn finisher(run: [Card]) -> Card? {
+  formation = dances.perform(run)
+  figure = try Figure.all.first_where(each => each.rearrange(formation) == home)
+  Card { figure, hops: try Hops.of(hops_per_bar - hops(run) % hops_per_bar) }
 }
 
 // Returns the dances that weave up to `most` cards of a hand into `base`. A new dance is the case

@@ -54,3 +54,7 @@ test "it only splices into a rival's unfinished dances" {
     plays(run_of("circle_left/1 circle_left/3"), :computer, melds, Reach { lay: 2, splice: 2 })
   expect found is [Play { move: :splice(2, _), bars: 2, stolen_bars: 1, .. }]
 }
+
+test "the finisher is the first card of the deck that completes the run" (run: List<Card>) {
+  expect finisher(run) == cards.deck().first_where(card => is_dance(run + [card]))
+}

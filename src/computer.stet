@@ -1,0 +1,53 @@
+// The computer's choices. It's only ever given a View, so it can't see its rival's hand.
+import ./cards { Card }
+import ./game { Move, View }
+import ./search { Play, Reach }
+import ./splices { finished_bars }
+
+// The opponents are named for the officers of a morris side.
+pub table Level | title: Str | longest_lay: Size | longest_splice: Size {
+  fool          | "Fool"     | 3                 | 2
+  foreman       | "Foreman"  | 4                 | 3
+  squire        | "Squire"   | 8                 | 4
+}
+
+pub type Computer { pub readonly level: Level }
+
+pub fn Computer.new(level: Level) -> Computer { Computer { level } }
+
+pub fn Computer.choose(self, view: View) -> Move {
+  if view.phase == :drawing {
+    return if @wants_discard(view) { :pick_up } else { :draw }
+  }
+
+  if @best_play(view.hand, view) is some(play) { return play.move }
+  :discard(least_useful(view.hand))
+}
+
+// It only picks up a card to play it at once, so the players can't pass one back and forth for
+// ever.
+fn Computer.wants_discard(self, view: View) -> Bool {
+  card = view.top_discard else return false
+  @best_play(view.hand + [card], view) is some(play) and play.from_hand.has(card)
+}
+
+fn Computer.best_play(self, hand: [Card], view: View) -> Play? {
+  reach = Reach { lay: @level.longest_lay, splice: @level.longest_splice }
+  search.plays(hand, view.player, view.melds, reach).max_by(play => worth(play))
+}
+
+// How far a play moves the lead, with a bonus if it can't be stolen back.
+fn worth(play: Play) -> Int {
+  play.bars + play.stolen_bars + if play.bars >= finished_bars { play.bars } else { 0 }
+}
+
+fn least_useful(hand: [Card]) -> Card {
+  hand.min_by(card => usefulness(card, hand)) else panic("a turn ends when the hand is empty")
+}
+
+// A card is worth keeping for its hops, which score, and for each pair that it makes in the hand
+// that is one card short of a dance.
+fn usefulness(card: Card, hand: [Card]) -> Int {
+  card.hops
+    * (1 + hand.count(other => other != card and search.finisher([card, other]) is not none))
+}

@@ -1,0 +1,69 @@
+// One game as a conversation: each line from the player gets some lines in reply.
+import ./commands { Mistake }
+import ./computer { Computer, Level }
+import ./dances { NotADance }
+import ./game { Game, Move, Refusal, View }
+import ./help
+import ./narration
+import ./show
+import ./splices { BadSplice }
+
+pub type Session { game: Game, computer: Computer, has_quit: Bool = false }
+
+pub fn Session.new(seed: Int, level: Level) -> Session {
+  Session { game: Game.deal(seed), computer: Computer(level) }
+}
+
+pub fn Session.is_over(self) -> Bool { @has_quit or @game.phase == :over }
+
+pub fn Session.look(self) -> List<Text> { narration.whole_table(@view(), @rival()) }
+
+pub fn Session.respond(edit self, line: Str) -> List<Text> {
+  @obey(line) catch e {
+    match e {
+      Mistake(mistake) => [mistake.message]
+      Refusal(refusal) => [narration.refusal(refusal)]
+      BadSplice(problem) => [narration.bad_splice(problem)]
+      NotADance(rejected) =>
+        ["That's not a dance, so you keep your cards."] + show.rehearsal(rejected.run)
+    }
+  }
+}
+
+fn Session.obey(edit self, line: Str) -> List<Text> {
+  match commands.parse(line, @view()) {
+    :move(move) => @human_move(move)
+    :rehearse(run) => show.rehearsal(run)
+    :look => @look()
+    :help => [help.commands]
+    :rules => [help.rules()]
+    :quit => {
+      @has_quit = true
+      ["You hang up your bells. {show.score(@view(), @rival())}"]
+    }
+  }
+}
+
+fn Session.human_move(edit self, move: Move) -> List<Text> {
+  var lines = @play(move)
+  if @game.turn == :human { return lines + narration.hand_and_prompt(@view()) }
+
+  while @game.turn == :computer and @game.phase != :over {
+    reply = @computer.choose(@game.view(:computer))
+    lines.append(@play(reply) catch _ { panic("the computer only chooses legal moves") })
+  }
+
+  lines + @look()
+}
+
+fn Session.play(edit self, move: Move) -> List<Text> {
+  mover = @game.turn
+  before = @view()
+  @game.play(move)
+  narration.move(mover, move, before, @view(), @rival())
+}
+
+// All that's printed comes from this view, so it can't give away the computer's hand.
+fn Session.view(self) -> View { @game.view(:human) }
+
+fn Session.rival(self) -> Str { @computer.level.title }

@@ -3,6 +3,7 @@ import ./cards { Card }
 import ./game { Move, View }
 import ./search { Play, Reach }
 import ./splices { finished_bars }
+import ./tells { Need, Tells }
 
 // The opponents are named for the officers of a morris side.
 pub table Level | title: Str | longest_lay: Size | longest_splice: Size {
@@ -11,9 +12,9 @@ pub table Level | title: Str | longest_lay: Size | longest_splice: Size {
   squire        | "Squire"   | 8                 | 4
 }
 
-pub type Computer { pub readonly level: Level }
+pub type Computer { pub readonly level: Level, pub tells: Tells }
 
-pub fn Computer.new(level: Level) -> Computer { Computer { level } }
+pub fn Computer.new(level: Level) -> Computer { Computer { level, tells: Tells() } }
 
 pub fn Computer.choose(self, view: View) -> Move {
   if view.phase == :drawing {
@@ -21,7 +22,7 @@ pub fn Computer.choose(self, view: View) -> Move {
   }
 
   if @best_play(view.hand, view) is some(play) { return play.move }
-  :discard(least_useful(view.hand))
+  :discard(safest(@candidates(view)).card)
 }
 
 // It only picks up a card to play it at once, so the players can't pass one back and forth for
@@ -41,8 +42,30 @@ fn worth(play: Play) -> Int {
   play.bars + play.stolen_bars + if play.bars >= finished_bars { play.bars } else { 0 }
 }
 
-fn least_useful(hand: [Card]) -> Card {
-  hand.min_by(card => usefulness(card, hand)) else panic("a turn ends when the hand is empty")
+// A card that it could discard, with what that's worth to the human and to itself.
+type Candidate { card: Card, need: Need, usefulness: Int }
+
+fn Computer.candidates(self, view: View) -> List<Candidate> {
+  view.hand.map(card => Candidate {
+    card,
+    need: @tells.need(card, view.melds),
+    usefulness: usefulness(card, view.hand),
+  })
+}
+
+fn safest(candidates: [Candidate]) -> Candidate {
+  claim candidates.has(result)
+  claim every other in candidates { Int(result.need) <= Int(other.need) }
+
+  candidates.min_by(each => (Int(each.need), each.usefulness))
+    else panic("a turn ends when the hand is empty")
+}
+
+// Whether its discard gives up a better card so as to keep one that the human seems to need.
+pub fn Computer.is_withholding(self, view: View) -> Bool {
+  candidates = @candidates(view)
+  thrown = safest(candidates)
+  candidates.any(kept => kept.usefulness < thrown.usefulness)
 }
 
 // A card is worth keeping for its hops, which score, and for each pair that it makes in the hand

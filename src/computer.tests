@@ -52,3 +52,13 @@ test "it plays whole games by the rules, and a higher level beats the one below"
   for seed in 0..20 { lead += lead_after_game(seed, weaker, stronger) }
   expect lead < 0
 }
+
+test "it withholds a card that the human seems to need, unless it has no other" {
+  view = view_of("middles/1 half_hey/2")
+  var rival = Computer(each(Level.all))
+  expect rival.choose(view) == :discard(card_of("middles/1")) and not rival.is_withholding(view)
+
+  rival.tells.note_move(:pick_up, card_of("middles/3"))
+  expect rival.choose(view) == :discard(card_of("half_hey/2")) and rival.is_withholding(view)
+  expect rival.choose(view_of("middles/1")) == :discard(card_of("middles/1"))
+}

@@ -38,6 +38,9 @@ const how_to_play = """
     [First Corners/2], Cross Over/1, [Second Corners/2], Cross Over/3
   A dance of four bars or more is finished, and can't be stolen.
 
+  Your rival watches what you take, and any meld that's rejected, and holds back
+  the discards that you seem to need. It doesn't see what you try.
+
   A figure moves whoever stands in its places at the time. A card's picture shows
   what it does from home, with a dot for each dancer who stays put.
   """

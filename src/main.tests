@@ -22,7 +22,7 @@ test "a dance is laid and scored" with scenarios {
 
 test "a rejected meld shows who is in the wrong place" with scenarios {
   expect transcript("--seed 1", "draw\nlay c f\n").lines().last_items(11) == [
-    "That's not a dance, so you keep your cards.",
+    "That's not a dance. You take your cards back, but the Fool saw them.",
     "  From home           > Cross Over/1      > Half Rounds/1",
     "    1 3 5               2 4 6               5 3 1",
     "    2 4 6               1 3 5               6 4 2",

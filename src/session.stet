@@ -24,8 +24,11 @@ pub fn Session.respond(edit self, line: Str) -> List<Text> {
       Mistake(mistake) => [mistake.message]
       Refusal(refusal) => [narration.refusal(refusal)]
       BadSplice(problem) => [narration.bad_splice(problem)]
-      NotADance(rejected) =>
-        ["That's not a dance, so you keep your cards."] + show.rehearsal(rejected.run)
+      NotADance(rejected) => {
+        @computer.tells.note_rejected(rejected.run, @game.melds)
+        ["That's not a dance. You take your cards back, but the {@rival()} saw them."]
+          + show.rehearsal(rejected.run)
+      }
     }
   }
 }
@@ -45,15 +48,24 @@ fn Session.obey(edit self, line: Str) -> List<Text> {
 }
 
 fn Session.human_move(edit self, move: Move) -> List<Text> {
+  top_discard = @view().top_discard
   var lines = @play(move)
+  @computer.tells.note_move(move, top_discard)
   if @game.turn == :human { return lines + narration.hand_and_prompt(@view()) }
 
-  while @game.turn == :computer and @game.phase != :over {
-    reply = @computer.choose(@game.view(:computer))
-    lines.append(@play(reply) catch _ { panic("the computer only chooses legal moves") })
+  while @game.turn == :computer and @game.phase != :over { lines.append(@computer_move()) }
+  lines + @look()
+}
+
+fn Session.computer_move(edit self) -> List<Text> {
+  view = @game.view(:computer)
+  move = @computer.choose(view)
+  var lines = @play(move) catch _ { panic("the computer only chooses legal moves") }
+  if move is :discard(_) and @computer.is_withholding(view) {
+    lines.insert(0, "The {@rival()} eyes you, and holds a card back.")
   }
 
-  lines + @look()
+  lines
 }
 
 fn Session.play(edit self, move: Move) -> List<Text> {
@@ -63,7 +75,7 @@ fn Session.play(edit self, move: Move) -> List<Text> {
   narration.move(mover, move, before, @view(), @rival())
 }
 
-// All that's printed comes from this view, so it can't give away the computer's hand.
+// The narration is only given this view, so it can't show the computer's hand.
 fn Session.view(self) -> View { @game.view(:human) }
 
 fn Session.rival(self) -> Str { @computer.level.title }

@@ -2,7 +2,7 @@
 import ./cards { Card }
 import ./game { Move, View }
 
-pub type Command = move(Move) | rehearse(List<Card>) | look | help | rules | quit
+pub type Command = move(Move) | rehearse(List<Card>) | hint | look | help | rules | quit
 
 pub table Mistake | message: Str {
   unknown_command | "I don't know that command. Type help for a list."
@@ -33,6 +33,7 @@ pub fn parse(line: Str, view: View) -> Command {
     }
     ["try", first, ..] if first[0].is_digit() => :rehearse(parse_splice(words[1..], view).1)
     ["try", ..] => :rehearse(parse_run(words[1..], view.hand))
+    ["hint"] => :hint
     ["help" | "?"] => :help
     ["rules"] => :rules
     ["quit" | "q"] => :quit

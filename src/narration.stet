@@ -52,7 +52,7 @@ pub fn hand_and_prompt(view: View) -> List<Text> {
 }
 
 fn prompt(view: View) -> Text {
-  if view.phase == :playing { return "lay, splice, try or discard?" }
+  if view.phase == :playing { return "lay, splice, try, hint or discard?" }
 
   draw = "draw ({view.stock_size} in the stock)"
   if view.top_discard is some(card) { "{draw} or take ({card.title()})?" } else { "{draw}?" }

@@ -4,6 +4,7 @@ import ./computer { Computer, Level }
 import ./dances { NotADance }
 import ./game { Game, Move, Refusal, View }
 import ./help
+import ./hints
 import ./narration
 import ./show
 import ./splices { BadSplice }
@@ -37,6 +38,7 @@ fn Session.obey(edit self, line: Str) -> List<Text> {
   match commands.parse(line, @view()) {
     :move(move) => @human_move(move)
     :rehearse(run) => show.rehearsal(run)
+    :hint => [hints.hint(@view())]
     :look => @look()
     :help => [help.commands]
     :rules => [help.rules()]

@@ -1,0 +1,68 @@
+// Types what the hint says, or discards if it has nothing to suggest.
+fn follow_hint(edit session: Session) -> List<Text> {
+  hint = session.respond("hint")[0]
+  before = session.game
+  reply = session.respond(hint.strip_prefix("Hint: ") else "discard a")
+  expect session.game != before
+  reply
+}
+
+test "every hint is a legal move, and the verdict follows the score" {
+  set_time_limit(120s)
+  var session = Session(each(0..15), :fool), reply = List<Text>()
+  while not session.is_over() { reply = follow_hint(edit session) }
+
+  lead = session.view().score(:human) - session.view().score(:computer)
+  verdict = if lead > 0 {
+    "You win by {lead} "
+  } else if lead < 0 {
+    "The Fool wins by {-lead} "
+  } else {
+    "It's a tie"
+  }
+
+  expect reply[reply.size - 1].starts_with(verdict)
+}
+
+test "the computer sees a rejected meld, but not a rehearsal" {
+  var session = Session(1, :fool)
+  for line in ["draw", "try a b"] { _ = session.respond(line) }
+  expect session.computer.tells.held == []
+
+  _ = session.respond("lay a b")
+  expect session.computer.tells.held == session.view().hand[..2]
+}
+
+type Small = Int where 0 <= it <= 8
+
+type Step =
+  | hinted
+  | draw
+  | pick_up
+  | lay(List<Small>)
+  | splice(Small, List<(Small, Small)>)
+  | discard(Small)
+
+fn take_step(edit session: Session, step: Step) -> List<Text> {
+  session.respond(match step {
+    :hinted => return follow_hint(edit session)
+    :draw => "draw"
+    :pick_up => "take"
+    :lay(held) => "lay " + held.map(at => "{show.letter(at)}").join(" ")
+    :splice(number, parts) =>
+      "splice {number} " + parts.map(((at, gap)) => "{show.letter(at)}{gap}").join(" ")
+    :discard(at) => "discard {show.letter(at)}"
+  })
+}
+
+test "whatever is typed, the cards that the computer has seen are in the human's hand" (
+  seed: Int,
+  steps: List<Step>,
+) {
+  var session = Session(seed, :fool)
+  for step in steps {
+    if session.is_over() { return }
+    expect not take_step(edit session, step).is_empty()
+    expect session.computer.tells.held.all(card => session.view().hand.has(card))
+  }
+}

@@ -2,7 +2,15 @@
 import ./cards { Card }
 import ./game { Move, View }
 
-pub type Command = move(Move) | rehearse(List<Card>) | hint | look | help | rules | quit
+pub type Command =
+  | move(Move)
+  | rehearse(List<Card>)
+  | rehearse_splice(meld: Size, woven: List<Card>)
+  | hint
+  | look
+  | help
+  | rules
+  | quit
 
 pub table Mistake | message: Str {
   unknown_command | "I don't know that command. Type help for a list."
@@ -31,14 +39,25 @@ pub fn parse(line: Str, view: View) -> Command {
       [letter] = name.bytes else fail Mistake.not_one_card
       :move(:discard(card_named(letter, view.hand)))
     }
-    ["try", first, ..] if first[0].is_digit() => :rehearse(parse_splice(words[1..], view).1)
-    ["try", ..] => :rehearse(parse_run(words[1..], view.hand))
+    ["try", ..] => parse_rehearsal(words[1..], view)
     ["hint"] => :hint
     ["help" | "?"] => :help
     ["rules"] => :rules
     ["quit" | "q"] => :quit
     else => fail Mistake.unknown_command
   }
+}
+
+// Before the draw, the top discard can be tried too, by the letter that it would get.
+fn parse_rehearsal(words: [Str], take view: View) -> Command {
+  if view.phase == :drawing and view.top_discard is some(card) { view.hand.push(card) }
+
+  if words.first() is some(first) and first[0].is_digit() {
+    (at, woven) = parse_splice(words, view)
+    return :rehearse_splice(at, woven)
+  }
+
+  :rehearse(parse_run(words, view.hand))
 }
 
 fn card_named(letter: u8, hand: [Card]) -> Card {

@@ -23,7 +23,7 @@ test "cards are named by letter, in order" {
 test "a splice puts each card in its gap" {
   woven = run_of("half_hey/2 cross_over/1 cross_over/3 circle_left/3 middles/1")
   expect typed("splice 1 c2 b0 a2") == :move(:splice(0, woven))
-  expect typed("try 1 c2 b0 a2") == :rehearse(woven)
+  expect typed("try 1 c2 b0 a2") == :rehearse_splice(0, woven)
 }
 
 test "mistakes" {

@@ -15,6 +15,7 @@ pub const commands = """
   lay c a f, l caf    lay those cards as a dance, in that order
   splice 2 c0 f1, s   steal dance 2, with card c in gap (0) and f in gap (1)
   try c a f           rehearse a run in private, or a splice: try 2 c0 f1
+                      (before you draw, h stands for the top discard)
   discard c, x c      discard, and end your turn
   hint                point out a small play, which may not be your best
   look                show the table again

@@ -31,7 +31,7 @@ test "a rejected meld shows who is in the wrong place" with scenarios {
     "Dancer 5 is stranded in place 1.",
     "Dancer 6 is stranded in place 2.",
     "It takes 2 hops, and stops 2 short of a whole bar.",
-    "Ending with Half Hey/2 would do it.",
+    "Ending with Half Hey/2 would bring them home on the bar.",
     "You hang up your bells. You have 0 bars and the Fool has 0.",
   ]
 }

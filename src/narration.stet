@@ -1,4 +1,6 @@
 // Tells the player what has happened, and what they can do next. `rival` is the computer's name.
+import ./cards { Card }
+import ./dances { Dance, NotADance }
 import ./game { Move, Player, Refusal, View, hand_size }
 import ./show
 import ./splices { BadSplice }
@@ -56,6 +58,18 @@ fn prompt(view: View) -> Text {
 
   draw = "draw ({view.stock_size} in the stock)"
   if view.top_discard is some(card) { "{draw} or take ({card.title()})?" } else { "{draw}?" }
+}
+
+pub fn splice_rehearsal(dance: Dance, woven: [Card]) -> List<Text> {
+  var lines = show.rehearsal(woven)
+  _ = splices.splice(dance, woven) catch e {
+    match e {
+      BadSplice(problem) => lines.push(bad_splice(problem))
+      NotADance(_) => {}  // The rehearsal has shown why.
+    }
+  }
+
+  lines
 }
 
 pub table refusal(reason: Refusal) -> Str {

@@ -38,6 +38,7 @@ fn Session.obey(edit self, line: Str) -> List<Text> {
   match commands.parse(line, @view()) {
     :move(move) => @human_move(move)
     :rehearse(run) => show.rehearsal(run)
+    :rehearse_splice(at, woven) => narration.splice_rehearsal(@game.melds[at].dance, woven)
     :hint => [hints.hint(@view())]
     :look => @look()
     :help => [help.commands]

@@ -1,3 +1,5 @@
+import ./helpers { run_of }
+
 // Types what the hint says, or discards if it has nothing to suggest.
 fn follow_hint(edit session: Session) -> List<Text> {
   hint = session.respond("hint")[0]
@@ -31,6 +33,18 @@ test "the computer sees a rejected meld, but not a rehearsal" {
 
   _ = session.respond("lay a b")
   expect session.computer.tells.held == session.view().hand[..2]
+}
+
+test "the top discard can be tried before it's taken" {
+  var session = Session(1, :fool)
+  expect session.respond("try h")[0].ends_with("> Circle Left/3")
+  expect session.game == Game.deal(1)
+}
+
+test "rehearsing a splice warns if its cards are a dance of their own" {
+  dance = dances.Dance.of(run_of("cross_over/1 cross_over/3"))
+  lines = narration.splice_rehearsal(dance, dance.cards + run_of("middles/1 middles/3"))
+  expect lines[lines.size - 1] == narration.bad_splice(:dance_of_its_own)
 }
 
 type Small = Int where 0 <= it <= 8

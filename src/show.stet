@@ -104,7 +104,10 @@ pub fn rehearsal(run: [Card]) -> List<Text> {
   }
 
   var lines = side_by_side(panels) + strays(run) + [timing(dances.hops(run))]
-  if search.finisher(run) is some(card) { lines.push("Ending with {card.title()} would do it.") }
+  if search.finisher(run) is some(card) {
+    lines.push("Ending with {card.title()} would bring them home on the bar.")
+  }
+
   lines
 }
 

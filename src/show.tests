@@ -18,7 +18,7 @@ test "a rehearsal shows each step, and who ends up in the wrong place" {
     "Dancer 2 is stranded in place 5.",
     "Dancer 5 is stranded in place 2.",
     "It takes 5 hops, and stops 3 short of a whole bar.",
-    "Ending with Second Corners/3 would do it.",
+    "Ending with Second Corners/3 would bring them home on the bar.",
   ]
   expect rehearsal(run_of("circle_left/1")).has("Dancer 1 is stranded in place 3.")
 }

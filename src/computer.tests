@@ -45,6 +45,14 @@ test "the Foreman sees a dance of four cards, which the Fool misses" {
   expect Computer(:fool).choose(view) is :discard(_)
 }
 
+test "the Squire doesn't spend the cards for a steal on one long dance" {
+  melds = [Meld { owner: :human, dance: Dance.of(run_of("cross_over/1 cross_over/3")) }]
+  view =
+    view_of("first_corners/2 second_corners/2 middles/3 half_rounds/3 circle_left/3 circle_right/3")
+  expect Dance.of(view.hand).bars() == 4
+  expect Computer(:squire).choose(View { ..view, melds }) is :splice(0, _)
+}
+
 test "it plays whole games by the rules, and a higher level beats the one below" {
   set_time_limit(120s)
   (weaker, stronger) = each((Level.fool, Level.foreman), (Level.foreman, Level.squire))

@@ -17,3 +17,18 @@
 5. A dance only changes hands by a splice, which keeps its figures in their order.
 6. The computer plays by my rules, and never sees my hand or the stock.
 7. The computer doesn't discard a card that I seem to need while it holds one that I don't.
+
+## Other rules that a player would notice
+- The deck has 72 cards: eight figures, at one, two or three hops, in three copies each.
+- The human goes first. The game ends after the turn that empties the stock, so the human may get
+  one turn more than the computer. Equal bars are a tie, and cards left in a hand cost nothing.
+- A dance has no least length, so a pair will do. Nobody can splice into their own dance.
+- Playing the last card of a hand ends the turn, with no discard.
+- A card that was just taken may be discarded again. The computer only takes one to play it.
+- A rejected meld costs nothing, but the computer remembers its cards. It doesn't see a `try`.
+- You seem to need a card most if it makes a play with cards seen in your hand. Next is a figure
+  that you've taken, and haven't since discarded or passed over.
+- The computer says when it gives up a better card in order to hold one back.
+- The Fool looks for lays of up to 3 cards and splices of up to 2, as hints do. The Foreman looks
+  for 4 and 3, and the Squire for 8 and 4.
+- The end of input quits the game, with exit code 0. Nothing is saved.

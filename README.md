@@ -37,7 +37,7 @@ more is finished, and can't be stolen.
 ## What's proved
 - Every dance on the table brings all six dancers home on a whole number of bars. Once you've
   drawn, any run of your cards that does so can be laid.
-- The dancers found out of place in a run are exactly those who are, each with the right place.
+- The dancers found out of place in a run are exactly those who are, with where each ended up.
   Printing them is only tested.
 - Every card is in exactly one hand, pile or dance, from the deal to the end.
 - A refused move leaves the cards and the turn as they were.

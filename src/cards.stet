@@ -35,6 +35,7 @@ pub fn deck() -> List<Card> {
 // Returns what's left of a hand, or none if a played card isn't in it or is played twice.
 pub fn remaining(hand: [Card], played: [Card]) -> List<Card>? {
   claim (result is not none) == every card: Card { played.count_of(card) <= hand.count_of(card) }
+  claim if result is some(rest) { rest.size == hand.size - played.size }
   claim if result is some(rest) {
     every card: Card {
       rest.count_of(card) + played.count_of(card) == hand.count_of(card)

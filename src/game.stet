@@ -57,6 +57,9 @@ pub type Game {
   claim if @phase == :drawing { not @stock.is_empty() }
 
 pub fn Game.deal(seed: Int) -> Game {
+  claim result.hands[0].size == 7 and result.hands[1].size == 7 and result.discards.size == 1
+  claim result.melds.is_empty() and result.turn == :human and result.phase == :drawing
+
   var stock = deck(), rng = random.new(seed)
   rng.shuffle(edit stock)
 
@@ -74,7 +77,9 @@ fn top_up(edit hand: List<Card>, edit stock: List<Card>) {
       == (old hand).count_of(card) + (old stock).count_of(card)
   }
 
-  claim stock.size >= (old stock).size - hand_size
+  claim stock.size == max((old stock).size - max(7 - (old hand).size, 0), 0)
+  claim stock == (old stock)[..stock.size]
+  claim hand.size + stock.size == (old hand).size + (old stock).size
 
   while hand.size < hand_size and not stock.is_empty() { hand.push(stock.remove(stock.size - 1)) }
   hand.sort_by(card => card.rank())
@@ -83,9 +88,25 @@ fn top_up(edit hand: List<Card>, edit stock: List<Card>) {
 // Makes a move for the player whose turn it is.
 pub fn Game.play(edit self, move: Move) {
   claim if fails { identical(self, old self) }
+  claim if move is :draw { succeeds == (old @phase == :drawing) }
+  claim if move is :pick_up {
+    succeeds == (old @phase == :drawing and (old @discards).size > 0)
+  }
+
+  claim if move is :discard(card) { succeeds == (old self).can_play([card]) }
   claim if move is :lay(run) { succeeds == (old self).can_lay(run) }
   claim if move is :splice(at, woven) { succeeds == (old self).can_splice(at, woven) }
   claim if succeeds { changes_melds(move, old @turn, old @melds, @melds) }
+  claim if succeeds { moves_cards(move, old self, self) }
+  claim if succeeds { passes_turn(move, old self, self) }
+
+  // Nobody loses or gains a card by their rival's move.
+  claim every player: Player {
+    if player != old @turn { @hands[Int(player)] == (old @hands)[Int(player)] }
+  }
+
+  // The result of a game stands.
+  claim if old @phase == :over { fails }
 
   if @phase == :over { fail Refusal.game_over }
   is_draw = move is :draw | :pick_up
@@ -131,6 +152,63 @@ spec fn changes_melds(move: Move, player: Player, before: [Meld], after: [Meld])
       and after == before.with_item_at(at, meld)
     :draw | :pick_up | :discard(_) => after == before
   }
+}
+
+// The cards that a move takes out of its player's hand.
+pub spec fn spent(move: Move, melds: [Meld]) -> [Card] {
+  match move {
+    :draw | :pick_up => []
+    :lay(run) => run
+    :splice(at, woven) => {
+      meld = melds.get(at) else return []
+      woven.filter(card => not meld.dance.cards.has(card))
+    }
+    :discard(card) => [card]
+  }
+}
+
+spec fn Game.cards_kept(self, move: Move) -> Int {
+  @hands[Int(@turn)].size - spent(move, @melds).size
+}
+
+spec fn Game.ends_turn(self, move: Move) -> Bool {
+  match move {
+    :draw | :pick_up => false
+    :lay(_) | :splice(_, _) => @cards_kept(move) == 0
+    :discard(_) => true
+  }
+}
+
+// What a move does to the two piles and its player's hand.
+spec fn moves_cards(move: Move, before: Game, after: Game) -> Bool {
+  had = before.hands[Int(before.turn)]
+  hand = after.hands[Int(before.turn)]
+  match move {
+    :draw => takes_top(before.stock, had, after.stock, hand) and after.discards == before.discards
+    :pick_up =>
+      takes_top(before.discards, had, after.discards, hand) and after.stock == before.stock
+    :lay(_) | :splice(_, _) => after.discards == before.discards and spends(move, before, after)
+    :discard(card) => after.discards == before.discards + [card] and spends(move, before, after)
+  }
+}
+
+spec fn takes_top(pile: [Card], hand: [Card], pile_after: [Card], hand_after: [Card]) -> Bool {
+  pile.last() is some(top) and pile_after == pile[..pile.size - 1] and hand_after == hand + [top]
+}
+
+// The spent cards leave the hand. If that ends the turn, the top of the stock fills it to seven.
+spec fn spends(move: Move, before: Game, after: Game) -> Bool {
+  wanted = if before.ends_turn(move) { max(7 - before.cards_kept(move), 0) } else { 0 }
+  left = max(before.stock.size - wanted, 0)
+  after.stock == before.stock[..left] and every card: Card {
+    after.hands[Int(before.turn)].count_of(card) + spent(move, before.melds).count_of(card)
+      == before.hands[Int(before.turn)].count_of(card) + before.stock[left..].count_of(card)
+  }
+}
+
+spec fn passes_turn(move: Move, before: Game, after: Game) -> Bool {
+  if not before.ends_turn(move) { return after.turn == before.turn and after.phase == :playing }
+  after.turn != before.turn and after.phase == if after.stock.size == 0 { :over } else { :drawing }
 }
 
 fn Game.draw(edit self) {

@@ -63,6 +63,15 @@ test "the game ends after the turn that empties the stock" {
   expect game.play(:pick_up) fails :game_over
 }
 
+test "a top-up that empties the stock ends the game, even if the hand stays short" {
+  (stock_size, hand_after, phase) =
+    each((1, 1, Phase.over), (7, 7, Phase.over), (8, 7, Phase.drawing))
+  full = holding("middles/1 middles/3")
+  var game = Game { ..full, stock: full.stock[..stock_size], discards: full.stock[stock_size..] }
+  game.play(:lay(run_of("middles/1 middles/3")))
+  expect (game.hands[0].size, game.phase) == (hand_after, phase)
+}
+
 test "a splice from the hand steals a rival's dance" {
   rivals = Meld { owner: :computer, dance: Dance.of(run_of("cross_over/1 cross_over/3")) }
   var game = holding("circle_left/1 circle_left/3 middles/1", [rivals])

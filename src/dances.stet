@@ -25,6 +25,7 @@ pub data NotADance { run: List<Card> }
 pub fn Dance.of(run: [Card]) -> Dance {
   claim succeeds == dances_home(run)
   claim if succeeds { result.cards == run }
+  claim if fails NotADance { run: rejected } { rejected == run }
 
   if not is_dance(run) { fail NotADance { run } }
   Dance { cards: run }

@@ -1,8 +1,8 @@
 // The state of a game, and the moves that change it. Both players go through `Game.play`.
 import random
 import ./cards { Card, deck, remaining }
-import ./dances { Dance, dances_home }
-import ./splices { is_splice }
+import ./dances { Dance, NotADance, dances_home }
+import ./splices { is_splice, is_woven_into }
 
 pub const hand_size = 7
 
@@ -100,6 +100,12 @@ pub fn Game.play(edit self, move: Move) {
   claim if succeeds { moves_cards(move, old self, self) }
   claim if succeeds { passes_turn(move, old self, self) }
 
+  // A meld that isn't a dance is rejected as that, with the whole run, so that it can be shown.
+  claim (fails NotADance { .. }) == (old self).is_bad_meld(move)
+  claim if fails NotADance { run: rejected } {
+    move is :lay(run) | :splice(_, run) and rejected == run
+  }
+
   // Nobody loses or gains a card by their rival's move.
   claim every player: Player {
     if player != old @turn { @hands[Int(player)] == (old @hands)[Int(player)] }
@@ -136,6 +142,17 @@ spec fn Game.can_splice(self, at: Size, woven: [Card]) -> Bool {
   meld.owner != @turn
     and @can_play(woven.filter(card => not meld.dance.cards.has(card)))
     and is_splice(meld.dance, woven)
+}
+
+spec fn Game.is_bad_meld(self, move: Move) -> Bool {
+  @can_play(spent(move, @melds)) and match move {
+    :lay(run) => not dances_home(run)
+    :splice(at, woven) => @melds.get(at) is some(meld)
+      and meld.owner != @turn
+      and is_woven_into(meld.dance, woven)
+      and not dances_home(woven)
+    :draw | :pick_up | :discard(_) => false
+  }
 }
 
 // A lay adds one dance for the player, a splice replaces one, and the others stay as they are.

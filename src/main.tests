@@ -36,6 +36,42 @@ test "a rejected meld shows who is in the wrong place" with scenarios {
   ]
 }
 
+// The reply to a splice with seed 194, once the Fool has laid Cross Over/1 and Cross Over/3 as
+// dance
+// 2. The hand has b: Half Hey/3, d: Circle Left/2, e: Circle Left/3 and f: Circle Right/2.
+fn reply_to_splice(gaps: Str) -> List<Text> {
+  printed = transcript("--seed 194", "take\ndiscard h\ndraw\nsplice 2 {gaps}\n")
+  lines = printed.lines()
+  prompt = lines.find_last_where(line => line.ends_with("discard?")) else panic("it prompts")
+  lines[prompt + 1..lines.size - 1].map(line => "{line}")
+}
+
+test "a rejected splice shows the whole run, and who is in the wrong place" with scenarios {
+  expect reply_to_splice("d0 b1") == [
+    "That's not a dance. You take your cards back, but the Fool saw them.",
+    "  From home           > Circle Left/2     > Cross Over/1      > Half Hey/3",
+    "    1 3 5               2 1 3               4 6 5               5 6 4",
+    "    2 4 6               4 6 5               2 1 3               3 1 2",
+    "  > Cross Over/3",
+    "    3 1 2",
+    "    5 6 4",
+    "Dancer 1 is stranded in place 3.",
+    "Dancer 2 is stranded in place 5.",
+    "Dancer 3 is stranded in place 1.",
+    "Dancer 4 is stranded in place 6.",
+    "Dancer 5 is stranded in place 2.",
+    "Dancer 6 is stranded in place 4.",
+    "It takes 9 hops, and stops 3 short of a whole bar.",
+  ]
+}
+
+test "a rejected splice that brings everyone home says what else is wrong" with scenarios {
+  expect reply_to_splice("d0 e1")[7..]
+    == ["All six are home.", "It takes 9 hops, and stops 3 short of a whole bar."]
+  expect reply_to_splice("d0 f0")
+    == ["Those cards are a dance by themselves, so they can't steal. You can lay them."]
+}
+
 test "a player who only draws and discards loses to every rival" with scenarios {
   level = each(Level.all)
   lines =

@@ -1,3 +1,7 @@
+import random
+import ./cards { Card }
+import ./clumsy
+import ./figures { Figure }
 import ./helpers { run_of }
 
 // Types what the hint says, or discards if it has nothing to suggest.
@@ -79,4 +83,47 @@ test "whatever is typed, the cards that the computer has seen are in the human's
     expect not take_step(edit session, step).is_empty()
     expect session.computer.tells.held.all(card => session.view().hand.has(card))
   }
+}
+
+// Where a figure takes the dancers from places 1 to 6.
+table destinations(figure: Figure) -> Str {
+  :first_corners  => "623451"
+  :second_corners => "153426"
+  :middles        => "124356"
+  :cross_over     => "214365"
+  :half_hey       => "563412"
+  :half_rounds    => "654321"
+  :circle_left    => "315264"
+  :circle_right   => "241635"
+}
+
+fn expected_strays(run: [Card]) -> List<Text> {
+  var lines = List<Text>()
+  for dancer in 1..=6 {
+    var place = dancer
+    for card in run { place = Int(destinations(card.figure)[place - 1] - '0') }
+    if place != dancer { lines.push("Dancer {dancer} is stranded in place {place}.") }
+  }
+
+  lines
+}
+
+test "in whole games, each rejected lay or splice names exactly its strays" {
+  var lays = 0, splices_seen = 0
+  for seed in 0..15 {
+    var session = Session(seed, :fool), rng = random.new(seed)
+    while not session.is_over() {
+      view = session.view()
+      line = clumsy.next_line(view, edit rng)
+      reply = session.respond(line)
+      if not reply[0].starts_with("That's not a dance.") { continue }
+
+      :move(:lay(run) | :splice(_, run)) = commands.parse(line, view) else panic("it was a meld")
+      expect reply.filter(said => said.starts_with("Dancer")) == expected_strays(run)
+      expect reply.has("All six are home.") == expected_strays(run).is_empty()
+      if line.starts_with("lay") { lays += 1 } else { splices_seen += 1 }
+    }
+  }
+
+  expect lays >= 10 and splices_seen >= 10
 }

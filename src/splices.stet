@@ -14,13 +14,16 @@ pub fn added(dance: Dance, woven: [Card]) -> List<Card> {
   woven.filter(card => not dance.cards.has(card))
 }
 
-pub spec fn is_splice(dance: Dance, woven: [Card]) -> Bool {
-  extra = woven.filter(card => not dance.cards.has(card))
+// Whether `woven` is an unfinished dance, in its old order, with some cards in its gaps.
+pub spec fn is_woven_into(dance: Dance, woven: [Card]) -> Bool {
   dance.cards.sum(card => card.hops) < 16
     and woven.filter(card => dance.cards.has(card)) == dance.cards
-    and extra.size > 0
-    and not dances_home(extra)
-    and dances_home(woven)
+    and woven.filter(card => not dance.cards.has(card)).size > 0
+}
+
+pub spec fn is_splice(dance: Dance, woven: [Card]) -> Bool {
+  extra = woven.filter(card => not dance.cards.has(card))
+  is_woven_into(dance, woven) and not dances_home(extra) and dances_home(woven)
 }
 
 // `woven` is the whole new run, with the old figures and the extra ones.

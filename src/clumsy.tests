@@ -1,0 +1,30 @@
+// A scripted human for tests of whole games, who often takes the discard and has melds rejected.
+import random
+import ./game { View }
+import ./hints
+import ./show
+
+pub fn next_line(view: View, edit rng: random.Rng) -> Text {
+  if view.phase == :drawing and rng.below(8) > 0 {
+    return if rng.below(2) == 0 { "draw" } else { "take" }
+  }
+
+  var letters = List.filled_by(view.hand.size, at => "{show.letter(at)}")
+  rng.shuffle(edit letters)
+  letters.truncate(1 + rng.below(3))
+  match rng.below(8) {
+    0 => "lay {letters.join(" ")}"
+    1 => splice_line(view, letters, edit rng)
+    2 => "try {letters.join(" ")}"
+    3 | 4 => "discard {letters[0]}"
+    else => hints.hint(view).strip_prefix("Hint: ") else "discard {letters[0]}"
+  }
+}
+
+fn splice_line(view: View, letters: [Text], edit rng: random.Rng) -> Text {
+  if view.melds.is_empty() { return "splice 1 a0" }
+
+  at = rng.below(view.melds.size)
+  gaps = view.melds[at].dance.cards.size + 1
+  "splice {at + 1} " + letters.map(letter => "{letter}{rng.below(gaps)}").join(" ")
+}

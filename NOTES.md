@@ -15,7 +15,8 @@
 3. Every card is in exactly one hand, pile or dance.
 4. A refused move leaves the cards and the turn as they were.
 5. A dance only changes hands by a splice, which keeps its figures in their order.
-6. The computer plays by my rules, and never sees my hand or the stock.
+6. The computer plays by my rules, and never sees my hand or the stock. It remembers only what could
+   be seen across the table.
 7. The computer doesn't discard a card that I seem to need while it holds one that I don't.
 
 ## Other rules that a player would notice
@@ -26,8 +27,11 @@
 - Playing the last card of a hand ends the turn, with no discard.
 - A card that was just taken may be discarded again. The computer only takes one to play it.
 - A rejected meld costs nothing, but the computer remembers its cards. It doesn't see a `try`.
-- You seem to need a card most if it makes a play with cards seen in your hand. Next is a figure
-  that you've taken, and haven't since discarded or passed over.
+- The computer can't tell look-alike cards apart. It forgets a card that it saw in your hand when
+  any like it leaves, and only counts two if you show them together or take the second.
+- You seem to need a card most if it makes a lay of up to 5 cards, or a splice of up to 3, with
+  cards seen in your hand. Next is a figure that you've taken, and haven't since discarded or passed
+  over.
 - The computer says when it gives up a better card in order to hold one back.
 - The Fool looks for lays of up to 3 cards and splices of up to 2, as hints do. The Foreman looks
   for 4 and 3, and the Squire for 8 and 4.

@@ -7,12 +7,21 @@ pub type CopyNumber = Int where 1 <= it <= 3
 // Players never see `copy_number`. It tells apart cards that look alike.
 pub data Card { figure: Figure, hops: Hops, copy_number: CopyNumber = 1 }
 
+// All that a player can see of a card.
+pub data Face { figure: Figure, hops: Hops }
+
 const deck_size = 72
 
 // The card's position in an unshuffled deck, which is also the order of a sorted hand.
 pub fn Card.rank(self) -> Int { Int(@figure) * 9 + (@hops - 1) * 3 + (@copy_number - 1) }
 
 pub fn Card.title(self) -> Text { "{@figure.title}/{@hops}" }
+
+pub fn Card.face(self) -> Face { Face { figure: @figure, hops: @hops } }
+
+pub fn faces(run: [Card]) -> List<Face> { run.map(card => card.face()) }
+
+pub fn Face.first_copy(self) -> Card { Card { figure: @figure, hops: @hops } }
 
 pub fn deck() -> List<Card> {
   claim result.size == deck_size
@@ -49,6 +58,16 @@ pub fn remaining(hand: [Card], played: [Card]) -> List<Card>? {
     }
 
     _ = left.remove(try left.find(next))
+  }
+
+  left
+}
+
+// Takes one face away for each of `gone`, if there's one like it to take.
+pub fn less(had: [Face], gone: [Face]) -> List<Face> {
+  var left = copy had
+  for next in gone {
+    if left.find(next) is some(found) { _ = left.remove(found) }
   }
 
   left

@@ -50,7 +50,7 @@ type Candidate { card: Card, need: Need, usefulness: Int }
 fn Computer.candidates(self, view: View) -> List<Candidate> {
   view.hand.map(card => Candidate {
     card,
-    need: @tells.need(card, view.melds),
+    need: @tells.need(card.face(), view.melds),
     usefulness: usefulness(card, view.hand),
   })
 }

@@ -66,7 +66,7 @@ test "it withholds a card that the human seems to need, unless it has no other" 
   var rival = Computer(each(Level.all))
   expect rival.choose(view) == :discard(card_of("middles/1")) and not rival.is_withholding(view)
 
-  rival.tells.note_move(:pick_up, card_of("middles/3"))
+  rival.tells.note(:took(card_of("middles/3").face()))
   expect rival.choose(view) == :discard(card_of("half_hey/2")) and rival.is_withholding(view)
   expect rival.choose(view_of("middles/1")) == :discard(card_of("middles/1"))
 }

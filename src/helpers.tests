@@ -1,5 +1,5 @@
 // Helpers that the tests share.
-import ./cards { Card, deck }
+import ./cards { Card, Face, deck, faces }
 
 // Reads cards as in "middles/1 half_hey/2". The second and third copies are "middles/1'" and
 // "middles/1''".
@@ -12,3 +12,7 @@ pub fn card_of(name: Str) -> Card {
 
   panic("no card is named {name}")
 }
+
+pub fn faces_of(names: Str) -> List<Face> { faces(run_of(names)) }
+
+pub fn face_of(name: Str) -> Face { card_of(name).face() }

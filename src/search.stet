@@ -1,5 +1,5 @@
 // Searches a hand for dances and splices. It only proposes them, and `Game.play` decides.
-import ./cards { Card, Hops }
+import ./cards { Card, Hops, remaining }
 import ./dances { hops, hops_per_bar }
 import ./figures { Figure, Formation, home }
 import ./game { Meld, Move, Player }
@@ -16,6 +16,7 @@ pub data Play {
 }
 
 // Returns one play for each choice of cards that can be laid, or spliced into each rival dance.
+// The hand may be an imagined one, which repeats a card or has one that's on the table.
 pub fn plays(hand: [Card], player: Player, melds: [Meld], reach: Reach) -> List<Play> {
   var found = weavings(hand, [], reach.lay).map(run => Play {
     move: :lay(run),
@@ -29,7 +30,7 @@ pub fn plays(hand: [Card], player: Player, melds: [Meld], reach: Reach) -> List<
     for woven in weavings(hand, meld.dance.cards, reach.splice) {
       found.push(Play {
         move: :splice(at, woven),
-        from_hand: splices.added(meld.dance, woven),
+        from_hand: remaining(woven, meld.dance.cards) else panic("a weaving has all of its base"),
         bars: hops(woven) / hops_per_bar,
         stolen_bars: meld.dance.bars(),
       })

@@ -7,6 +7,7 @@ import ./help
 import ./hints
 import ./narration
 import ./show
+import ./sightings
 import ./splices { BadSplice }
 
 pub type Session { game: Game, computer: Computer, has_quit: Bool = false }
@@ -26,7 +27,6 @@ pub fn Session.respond(edit self, line: Str) -> List<Text> {
       Refusal(refusal) => [narration.refusal(refusal)]
       BadSplice(problem) => [narration.bad_splice(problem)]
       NotADance(rejected) => {
-        @computer.tells.note_rejected(rejected.run, @game.melds)
         ["That's not a dance. You take your cards back, but the {@rival()} saw them."]
           + show.rehearsal(rejected.run)
       }
@@ -51,31 +51,38 @@ fn Session.obey(edit self, line: Str) -> List<Text> {
 }
 
 fn Session.human_move(edit self, move: Move) -> List<Text> {
-  top_discard = @view().top_discard
-  var lines = @play(move)
-  @computer.tells.note_move(move, top_discard)
+  before = @view()
+  @play_watched(move)
+  var lines = narration.move(:human, move, before, @view(), @rival())
   if @game.turn == :human { return lines + narration.hand_and_prompt(@view()) }
 
   while @game.turn == :computer and @game.phase != :over { lines.append(@computer_move()) }
   lines + @look()
 }
 
+// Makes the human's move while the computer looks on.
+fn Session.play_watched(edit self, move: Move) {
+  before = @game.view(:computer)
+  @game.play(move) catch NotADance(rejected) {
+    @computer.tells.note(sightings.rejected(move, before))
+    fail rejected
+  }
+
+  @computer.tells.note(sightings.accepted(move, before))
+}
+
 fn Session.computer_move(edit self) -> List<Text> {
+  before = @view()
   view = @game.view(:computer)
   move = @computer.choose(view)
-  var lines = @play(move) catch _ { panic("the computer only chooses legal moves") }
+  @game.play(move) catch _ { panic("the computer only chooses legal moves") }
+
+  var lines = narration.move(:computer, move, before, @view(), @rival())
   if move is :discard(_) and @computer.is_withholding(view) {
     lines.insert(0, "The {@rival()} eyes you, and holds a card back.")
   }
 
   lines
-}
-
-fn Session.play(edit self, move: Move) -> List<Text> {
-  mover = @game.turn
-  before = @view()
-  @game.play(move)
-  narration.move(mover, move, before, @view(), @rival())
 }
 
 // The narration is only given this view, so it can't show the computer's hand.

@@ -1,5 +1,5 @@
 import random
-import ./cards { Card }
+import ./cards { Card, faces }
 import ./clumsy
 import ./figures { Figure }
 import ./helpers { run_of }
@@ -36,7 +36,17 @@ test "the computer sees a rejected meld, but not a rehearsal" {
   expect session.computer.tells.held == []
 
   _ = session.respond("lay a b")
-  expect session.computer.tells.held == session.view().hand[..2]
+  expect session.computer.tells.held == faces(session.view().hand[..2])
+}
+
+test "the computer can't tell which of two look-alikes was discarded" {
+  var first = Session(194, each(Level.all))
+  _ = first.respond("take")
+  expect first.view().hand[0].title() == first.view().hand[7].title()
+
+  var second = copy first
+  expect first.respond("discard a") == second.respond("discard h")
+  expect first.computer == second.computer
 }
 
 test "the top discard can be tried before it's taken" {
@@ -81,7 +91,10 @@ test "whatever is typed, the cards that the computer has seen are in the human's
   for step in steps {
     if session.is_over() { return }
     expect not take_step(edit session, step).is_empty()
-    expect session.computer.tells.held.all(card => session.view().hand.has(card))
+    (held, hand) = (session.computer.tells.held, faces(session.view().hand))
+    expect held.all(
+      face => held.count(other => other == face) <= hand.count(other => other == face)
+    )
   }
 }
 

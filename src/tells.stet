@@ -1,15 +1,16 @@
 // What the human seems to need, judging only by what they've done in the open.
-import ./cards { Card }
+import ./cards { Face, less }
 import ./figures { Figure }
-import ./game { Meld, Move }
+import ./game { Meld }
 import ./search { Reach }
+import ./sightings { Sighting }
 
 // From the safest discard to the most dangerous.
 pub type Need = unknown | collects_figure | completes_play
 
 pub type Tells {
-  // Cards that were seen in the human's hand, and haven't left it.
-  pub readonly held: List<Card>,
+  // Cards that were seen in the human's hand. One is forgotten when any card like it leaves.
+  pub readonly held: List<Face>,
   // Figures that they picked up, and haven't since discarded or passed over.
   collected: Set<Figure>,
 }
@@ -19,32 +20,26 @@ const human_reach = Reach { lay: 5, splice: 3 }
 
 pub fn Tells.new() -> Tells { Tells { held: [], collected: Set() } }
 
-// `top_discard` is from before the move.
-pub fn Tells.note_move(edit self, move: Move, top_discard: Card?) {
-  match move {
-    :draw => if top_discard is some(card) { _ = @collected.swap_remove(card.figure) }
-    :pick_up => {
-      card = top_discard else panic("a card was picked up")
-      @held.push(card)
-      @collected.add(card.figure)
+pub fn Tells.note(edit self, sighting: Sighting) {
+  match sighting {
+    :drew(passed_over) => if passed_over is some(face) { _ = @collected.swap_remove(face.figure) }
+    :took(face) => {
+      @held.push(face)
+      @collected.add(face.figure)
     }
-    :lay(run) | :splice(_, run) => @held.retain(card => not run.has(card))
-    :discard(thrown) => {
-      @held.retain(card => card != thrown)
-      _ = @collected.swap_remove(thrown.figure)
+    :played(gone) => @held = less(@held, gone)
+    // A card that looks like one that was seen before may be that same card.
+    :showed(shown) => @held.append(less(shown, @held))
+    :discarded(face) => {
+      @held = less(@held, [face])
+      _ = @collected.swap_remove(face.figure)
     }
   }
 }
 
-// A rejected meld was on show before it went back to the hand.
-pub fn Tells.note_rejected(edit self, run: [Card], melds: [Meld]) {
-  for card in run {
-    if not melds.any(meld => meld.dance.cards.has(card)) { @held.push_unique(card) }
-  }
-}
-
-pub fn Tells.need(self, card: Card, melds: [Meld]) -> Need {
-  plays = search.plays(@held + [card], :human, melds, human_reach)
-  if plays.any(play => play.from_hand.has(card)) { return :completes_play }
-  if @collected.has(card.figure) { :collects_figure } else { :unknown }
+pub fn Tells.need(self, face: Face, melds: [Meld]) -> Need {
+  hand = (@held + [face]).map(each => each.first_copy())
+  plays = search.plays(hand, :human, melds, human_reach)
+  if plays.any(play => play.from_hand.has(face.first_copy())) { return :completes_play }
+  if @collected.has(face.figure) { :collects_figure } else { :unknown }
 }

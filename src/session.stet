@@ -1,4 +1,7 @@
 // One game as a conversation: each line from the player gets some lines in reply.
+part fair_play
+
+import ./cards { Card }
 import ./commands { Mistake }
 import ./computer { Computer, Level }
 import ./dances { NotADance }
@@ -9,6 +12,7 @@ import ./narration
 import ./show
 import ./sightings
 import ./splices { BadSplice }
+import ./tells { Tells }
 
 pub type Session { game: Game, computer: Computer, has_quit: Bool = false }
 
@@ -21,6 +25,10 @@ pub fn Session.is_over(self) -> Bool { @has_quit or @game.phase == :over }
 pub fn Session.look(self) -> List<Text> { narration.whole_table(@view(), @rival()) }
 
 pub fn Session.respond(edit self, line: Str) -> List<Text> {
+  // There's no way around the claims on these two functions.
+  claim never uses Tells.note except [Session.play_watched]
+  claim never uses Game.play except [Session.play_watched, Session.computer_move]
+
   @obey(line) catch e {
     match e {
       Mistake(mistake) => [mistake.message]
@@ -62,6 +70,9 @@ fn Session.human_move(edit self, move: Move) -> List<Text> {
 
 // Makes the human's move while the computer looks on.
 fn Session.play_watched(edit self, move: Move) {
+  // A move that's refused for any other reason was never shown.
+  claim if fails and not (fails NotADance { .. }) { identical(@computer, old @computer) }
+
   before = @game.view(:computer)
   @game.play(move) catch NotADance(rejected) {
     @computer.tells.note(sightings.rejected(move, before))
@@ -72,6 +83,9 @@ fn Session.play_watched(edit self, move: Move) {
 }
 
 fn Session.computer_move(edit self) -> List<Text> {
+  claim before Game.play(_, made) { made == (old @computer).choose((old @game).view(:computer)) }
+  claim identical(@computer, old @computer)
+
   before = @view()
   view = @game.view(:computer)
   move = @computer.choose(view)

@@ -140,3 +140,45 @@ test "in whole games, each rejected lay or splice names exactly its strays" {
 
   expect lays >= 10 and splices_seen >= 10
 }
+
+// Retypes a line for a hand with the same faces, choosing among look-alikes from the other end.
+fn with_other_copies(line: Str, hand: [Card], other_hand: [Card]) -> Text {
+  words = line.words().list()
+  var retyped = "{words[0]}"
+  for word in words[1..] {
+    if word[0].is_digit() {
+      retyped.add(" {word}")
+      continue
+    }
+
+    at = Int(word[0] - 'a')
+    title = hand[at].title()
+    later = hand[at + 1..].count(card => card.title() == title)
+    places = List
+      .filled_by(other_hand.size, place => place)
+      .filter(place => other_hand[place].title() == title)
+    retyped.add(" {show.letter(places[later])}{word[1..]}")
+  }
+
+  retyped
+}
+
+fn rivals_moves(reply: [Text]) -> List<Text> { reply.filter(said => said.starts_with("The Fool")) }
+
+test "in whole games, it makes no difference which of two look-alikes is played" {
+  set_time_limit(120s)
+  var differing_games = 0
+  for seed in 0..40 {
+    var first = Session(seed, :fool), second = Session(seed, :fool), rng = random.new(seed)
+    while not first.is_over() {
+      line = clumsy.next_line(first.view(), edit rng)
+      other_line = with_other_copies(line, first.view().hand, second.view().hand)
+      expect rivals_moves(first.respond(line)) == rivals_moves(second.respond(other_line))
+      expect first.computer == second.computer
+    }
+
+    if first.game != second.game { differing_games += 1 }
+  }
+
+  expect differing_games >= 10
+}

@@ -1,0 +1,59 @@
+// The proof that the computer only remembers what could be seen across the table. No game runs
+// this code.
+part of session
+
+// Makes a move in each of two games. Their hands, stocks and copy numbers may differ in any way,
+// but if the tables, the moves and their outcomes look alike, the computer is left the same in
+// both.
+pub fn remembers_only_what_shows(
+  edit first: Session,
+  edit second: Session,
+  first_move: Move,
+  second_move: Move,
+) -> ProofOnly<Bool> fails nothing {
+  proved require identical(first.computer, second.computer)
+  proved require tables_look_alike(first.game.view(:computer), second.game.view(:computer))
+  proved require moves_look_alike(first_move, second_move)
+  claim result
+
+  first_outcome = first.outcome(first_move)
+  second_outcome = second.outcome(second_move)
+  proof_only(first_outcome != second_outcome or identical(first.computer, second.computer))
+}
+
+type Outcome = accepted | rejected | refused
+
+fn Session.outcome(edit self, move: Move) -> Outcome {
+  @play_watched(move) catch e {
+    return if e is NotADance(_) { :rejected } else { :refused }
+  }
+
+  :accepted
+}
+
+spec fn look_alike(a: Card, b: Card) -> Bool { a.figure == b.figure and a.hops == b.hops }
+
+spec fn runs_look_alike(a: [Card], b: [Card]) -> Bool {
+  a.size == b.size and every at in 0..a.size { look_alike(a[at], b[at]) }
+}
+
+spec fn tables_look_alike(a: View, b: View) -> Bool {
+  tops_look_alike = match (a.top_discard, b.top_discard) {
+    (some(top), some(other)) => look_alike(top, other)
+    else => a.top_discard == b.top_discard
+  }
+
+  tops_look_alike and a.melds.size == b.melds.size and every at in 0..a.melds.size {
+    runs_look_alike(a.melds[at].dance.cards, b.melds[at].dance.cards)
+  }
+}
+
+spec fn moves_look_alike(a: Move, b: Move) -> Bool {
+  match a {
+    :draw | :pick_up => a == b
+    :lay(run) => b is :lay(other) and runs_look_alike(run, other)
+    :splice(at, run) =>
+      b is :splice(other_at, other) and at == other_at and runs_look_alike(run, other)
+    :discard(card) => b is :discard(other) and look_alike(card, other)
+  }
+}

@@ -19,7 +19,26 @@ pub fn Card.title(self) -> Text { "{@figure.title}/{@hops}" }
 
 pub fn Card.face(self) -> Face { Face { figure: @figure, hops: @hops } }
 
-pub fn faces(run: [Card]) -> List<Face> { run.map(card => card.face()) }
+pub fn faces(run: [Card]) -> List<Face> {
+  claim every face: Face { result.count_of(face) == copies(run, face) } by {
+    count_copies(run, face)
+  }
+
+  run.map(card => card.face())
+}
+
+// How many of these cards show a face.
+pub spec fn copies(run: [Card], face: Face) -> Int {
+  run.count_of(Card { figure: face.figure, hops: face.hops, copy_number: 1 })
+    + run.count_of(Card { figure: face.figure, hops: face.hops, copy_number: 2 })
+    + run.count_of(Card { figure: face.figure, hops: face.hops, copy_number: 3 })
+}
+
+proof fn count_copies(run: [Card], face: Face) {
+  claim run.map(card => card.face()).count_of(face) == copies(run, face)
+
+  if run.size > 0 { count_copies(run[..run.size - 1], face) }
+}
 
 pub fn Face.first_copy(self) -> Card { Card { figure: @figure, hops: @hops } }
 
@@ -65,8 +84,16 @@ pub fn remaining(hand: [Card], played: [Card]) -> List<Card>? {
 
 // Takes one face away for each of `gone`, if there's one like it to take.
 pub fn less(had: [Face], gone: [Face]) -> List<Face> {
+  claim every face: Face {
+    result.count_of(face) == max(had.count_of(face) - gone.count_of(face), 0)
+  }
+
   var left = copy had
-  for next in gone {
+  for at, next in gone {
+    invariant every face: Face {
+      left.count_of(face) == max(had.count_of(face) - gone[..at].count_of(face), 0)
+    }
+
     if left.find(next) is some(found) { _ = left.remove(found) }
   }
 

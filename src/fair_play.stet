@@ -11,19 +11,42 @@ pub fn remembers_only_what_shows(
   first_move: Move,
   second_move: Move,
 ) -> ProofOnly<Bool> fails nothing {
+  proved require first.is_back_with_human() and second.is_back_with_human()
   proved require identical(first.computer, second.computer)
   proved require tables_look_alike(first.game.view(:computer), second.game.view(:computer))
   proved require moves_look_alike(first_move, second_move)
   claim result
+
+  proof same_sightings(
+    first_move,
+    first.game.view(:computer),
+    second_move,
+    second.game.view(:computer),
+  )
 
   first_outcome = first.outcome(first_move)
   second_outcome = second.outcome(second_move)
   proof_only(first_outcome != second_outcome or identical(first.computer, second.computer))
 }
 
+proof fn same_sightings(move: Move, view: View, other_move: Move, other_view: View) {
+  require moves_look_alike(move, other_move) and tables_look_alike(view, other_view)
+  claim if sightings.accepted(move, view) returns seen
+      and sightings.accepted(other_move, other_view) returns other {
+    seen == other
+  }
+
+  claim if sightings.rejected(move, view) returns seen
+      and sightings.rejected(other_move, other_view) returns other {
+    seen == other
+  }
+}
+
 type Outcome = accepted | rejected | refused
 
 fn Session.outcome(edit self, move: Move) -> Outcome {
+  proved require @is_back_with_human()
+
   @play_watched(move) catch e {
     return if e is NotADance(_) { :rejected } else { :refused }
   }

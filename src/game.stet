@@ -279,7 +279,13 @@ pub data View {
   melds: List<Meld>,
 }
 
+pub spec fn Game.hand(self, player: Player) -> [Card] { @hands[Int(player)] }
+
+pub spec fn Game.top_discard(self) -> Card? { @discards.last() }
+
 pub fn Game.view(self, player: Player) -> View {
+  claim result.hand == @hand(player) and result.top_discard == @top_discard()
+
   View {
     player,
     phase: @phase,

@@ -1,11 +1,11 @@
 // One game as a conversation: each line from the player gets some lines in reply.
 part fair_play
 
-import ./cards { Card }
+import ./cards { Card, Face, copies }
 import ./commands { Mistake }
 import ./computer { Computer, Level }
 import ./dances { NotADance }
-import ./game { Game, Move, Refusal, View }
+import ./game { Game, Move, Refusal, View, spent }
 import ./help
 import ./hints
 import ./narration
@@ -15,6 +15,17 @@ import ./splices { BadSplice }
 import ./tells { Tells }
 
 pub type Session { game: Game, computer: Computer, has_quit: Bool = false }
+  // The human really holds each card that the computer remembers.
+  claim every face: Face {
+    @computer.tells.held.count_of(face) <= copies(@game.hand(:human), face)
+  }
+
+spec fn Session.remembered(self, face: Face) -> Int { @computer.tells.held.count_of(face) }
+
+// Between lines it's never the computer's move, so what's typed can't play the computer's cards.
+pub spec fn Session.is_back_with_human(self) -> Bool {
+  @game.turn == :human or @game.phase == :over
+}
 
 pub fn Session.new(seed: Int, level: Level) -> Session {
   Session { game: Game.deal(seed), computer: Computer(level) }
@@ -25,6 +36,9 @@ pub fn Session.is_over(self) -> Bool { @has_quit or @game.phase == :over }
 pub fn Session.look(self) -> List<Text> { narration.whole_table(@view(), @rival()) }
 
 pub fn Session.respond(edit self, line: Str) -> List<Text> {
+  proved require @is_back_with_human()
+  claim @is_back_with_human()
+
   // There's no way around the claims on these two functions.
   claim never uses Tells.note except [Session.play_watched]
   claim never uses Game.play except [Session.play_watched, Session.computer_move]
@@ -43,6 +57,8 @@ pub fn Session.respond(edit self, line: Str) -> List<Text> {
 }
 
 fn Session.obey(edit self, line: Str) -> List<Text> {
+  proved require @is_back_with_human()
+
   match commands.parse(line, @view()) {
     :move(move) => @human_move(move)
     :rehearse(run) => show.rehearsal(run)
@@ -59,6 +75,8 @@ fn Session.obey(edit self, line: Str) -> List<Text> {
 }
 
 fn Session.human_move(edit self, move: Move) -> List<Text> {
+  proved require @is_back_with_human()
+
   before = @view()
   @play_watched(move)
   var lines = narration.move(:human, move, before, @view(), @rival())
@@ -70,6 +88,25 @@ fn Session.human_move(edit self, move: Move) -> List<Text> {
 
 // Makes the human's move while the computer looks on.
 fn Session.play_watched(edit self, move: Move) {
+  proved require @is_back_with_human()
+
+  // It remembers a card that's taken, and forgets one for each like it that leaves the hand.
+  claim if succeeds {
+    every face: Face {
+      taken = move is :pick_up and (old @game).top_discard() is some(top) and top.face() == face
+      gone = copies(spent(move, old @game.melds), face)
+      @remembered(face) == max((old self).remembered(face) - gone, 0) + Int(taken)
+    }
+  }
+
+  // It remembers a rejected meld's cards, but doesn't count one twice.
+  claim if fails NotADance { .. } {
+    every face: Face {
+      @remembered(face)
+        == max((old self).remembered(face), copies(spent(move, old @game.melds), face))
+    }
+  }
+
   // A move that's refused for any other reason was never shown.
   claim if fails and not (fails NotADance { .. }) { identical(@computer, old @computer) }
 
@@ -83,6 +120,7 @@ fn Session.play_watched(edit self, move: Move) {
 }
 
 fn Session.computer_move(edit self) -> List<Text> {
+  proved require @game.turn == :computer
   claim before Game.play(_, made) { made == (old @computer).choose((old @game).view(:computer)) }
   claim identical(@computer, old @computer)
 

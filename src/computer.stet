@@ -17,12 +17,27 @@ pub type Computer { pub readonly level: Level, pub tells: Tells }
 pub fn Computer.new(level: Level) -> Computer { Computer { level, tells: Tells() } }
 
 pub fn Computer.choose(self, view: View) -> Move {
+  claim if result is :discard(thrown) {
+    view.hand.has(thrown) and every kept in view.hand {
+      may_throw(@tells.need(thrown.face(), view.melds), @tells.need(kept.face(), view.melds))
+    }
+  }
+
   if view.phase == :drawing {
     return if @wants_discard(view) { :pick_up } else { :draw }
   }
 
   if @best_play(view.hand, view) is some(play) { return play.move }
   :discard(safest(@candidates(view)).card)
+}
+
+// This names the needs, so that it doesn't rely on their order as `safest` does.
+spec fn may_throw(thrown: Need, kept: Need) -> Bool {
+  match thrown {
+    :unknown => true
+    :collects_figure => kept != :unknown
+    :completes_play => kept == :completes_play
+  }
 }
 
 // It only picks up a card to play it at once, so the players can't pass one back and forth for

@@ -21,6 +21,14 @@ const human_reach = Reach { lay: 5, splice: 3 }
 pub fn Tells.new() -> Tells { Tells { held: [], collected: Set() } }
 
 pub fn Tells.note(edit self, sighting: Sighting) {
+  claim every figure: Figure {
+    @collected.has(figure) == match sighting {
+      :took(face) if face.figure == figure => true
+      :drew(some(face)) | :discarded(face) if face.figure == figure => false
+      else => (old @collected).has(figure)
+    }
+  }
+
   match sighting {
     :drew(passed_over) => if passed_over is some(face) { _ = @collected.swap_remove(face.figure) }
     :took(face) => {
@@ -38,6 +46,8 @@ pub fn Tells.note(edit self, sighting: Sighting) {
 }
 
 pub fn Tells.need(self, face: Face, melds: [Meld]) -> Need {
+  claim result == :completes_play or (result == :collects_figure) == @collected.has(face.figure)
+
   hand = (@held + [face]).map(each => each.first_copy())
   plays = search.plays(hand, :human, melds, human_reach)
   if plays.any(play => play.from_hand.has(face.first_copy())) { return :completes_play }

@@ -72,6 +72,38 @@ test "a rejected splice that brings everyone home says what else is wrong" with 
     == ["Those cards are a dance by themselves, so they can't steal. You can lay them."]
 }
 
+const holds_back = "The Fool eyes you, and holds a card back."
+
+// The last two things that the Fool does.
+fn fools_ending(seed: Int, typed: [Str]) -> List<Text> {
+  printed = transcript("--seed {seed}", typed.join("\n"))
+  printed.lines().filter(line => line.starts_with("The Fool")).last_items(2).map(line => "{line}")
+}
+
+test "a figure that you take and keep is withheld" with scenarios {
+  // Card h is the Circle Right/2 that was taken.
+  expect fools_ending(31, ["take", "discard h"])
+    == ["The Fool draws from the stock.", "The Fool discards Circle Right/1."]
+  expect fools_ending(31, ["take", "discard a"])
+    == [holds_back, "The Fool discards Second Corners/2."]
+}
+
+test "a card that pairs with one from a rejected lay is withheld" with scenarios {
+  // Card a is First Corners/3.
+  expect fools_ending(30, ["draw", "try a b", "discard h"])[1]
+    == "The Fool discards First Corners/1."
+  expect fools_ending(30, ["draw", "lay a b", "discard h"])
+    == [holds_back, "The Fool discards Half Hey/1."]
+}
+
+test "a card that would mend a rejected splice is withheld" with scenarios {
+  // Card a is First Corners/2.
+  expect fools_ending(223, ["d", "x h", "d", "try 1 a0", "x h"])
+    == ["The Fool draws from the stock.", "The Fool discards First Corners/2."]
+  expect fools_ending(223, ["d", "x h", "d", "splice 1 a0", "x h"])
+    == [holds_back, "The Fool discards Half Hey/1."]
+}
+
 test "a player who only draws and discards loses to every rival" with scenarios {
   level = each(Level.all)
   lines =

@@ -1,26 +1,9 @@
 import ./dances { Dance, is_dance }
 import ./game { Game }
-import ./helpers { run_of }
-
-// The slow and obvious search: every way to insert up to `most` of the cards into a run.
-fn every_insertion(run: [Card], hand: [Card], most: Int) -> List<List<Card>> {
-  if hand.is_empty() or most == 0 { return [copy run] }
-
-  var runs = every_insertion(run, hand[1..], most)
-  for at in 0..=run.size {
-    runs.append(every_insertion(run[..at] + [hand[0]] + run[at..], hand[1..], most - 1))
-  }
-
-  runs
-}
+import ./helpers { every_insertion, is_accepted, run_of }
 
 fn choices(runs: [List<Card>], hand: [Card]) -> Set<List<Card>> {
   Set.of(runs.map(run => hand.filter(card => run.has(card))))
-}
-
-fn is_accepted(dance: Dance, woven: [Card]) -> Bool {
-  _ = splices.splice(dance, woven) catch _ { return false }
-  true
 }
 
 test "it finds the same dances as trying every order" {

@@ -3,6 +3,7 @@ import ./cards { Card, faces }
 import ./clumsy
 import ./figures { Figure }
 import ./helpers { run_of }
+import ./onlooker { Onlooker }
 
 // Types what the hint says, or discards if it has nothing to suggest.
 fn follow_hint(edit session: Session) -> List<Text> {
@@ -181,4 +182,60 @@ test "in whole games, it makes no difference which of two look-alikes is played"
   }
 
   expect differing_games >= 10
+}
+
+// Plays the computer's turn, if it has one, and returns its discard with the view that led to it.
+fn replay_turn(edit game: Game, rival: Computer) -> (Card, View)? {
+  while game.turn == :computer and game.phase != :over {
+    view = game.view(:computer)
+    move = rival.choose(view)
+    game.play(move)
+    if move is :discard(card) { return (card, view) }
+  }
+
+  none
+}
+
+test "in whole games, no discard is needed more than a card that's kept" {
+  set_time_limit(120s)
+  level = each(Level.all)
+  var withheld = 0
+  for seed in 0..10 {
+    var session = Session(seed, level), onlooker = Onlooker {}, rng = random.new(seed)
+    while not session.is_over() {
+      before = session.view()
+      var replay = copy session.game
+      line = clumsy.next_line(before, edit rng)
+      reply = session.respond(line)
+      was_rejected = reply[0].starts_with("That's not a dance.")
+      if session.game == replay and not was_rejected { continue }
+
+      :move(move) = commands.parse(line, before) else panic("it was a move")
+      onlooker.watch(move, before, was_rejected)
+      if was_rejected { continue }
+
+      replay.play(move)
+      discard = replay_turn(edit replay, session.computer)
+      expect replay == session.game
+
+      (thrown, view) = discard else continue
+      need = onlooker.need(thrown, view.melds)
+      for kept in view.hand {
+        kept_need = onlooker.need(kept, view.melds)
+        expect Int(need) <= Int(kept_need)
+        expect session.computer.tells.need(kept.face(), view.melds) == kept_need
+      }
+
+      // It says that it holds a card back just when its first choice was needed more. A tie costs
+      // it nothing, and goes to the first card of the hand.
+      hand = [thrown] + view.hand.filter(card => card != thrown)
+      :discard(first_choice) =
+        Computer(level).choose(View { ..view, hand }) else panic("it has no play")
+      is_withheld = onlooker.need(first_choice, view.melds) != need
+      expect reply.any(said => said.ends_with("holds a card back.")) == is_withheld
+      withheld += Int(is_withheld)
+    }
+  }
+
+  expect withheld >= 5
 }

@@ -58,6 +58,12 @@ pub fn Session.respond(edit self, line: Str) -> List<Text> {
 
 fn Session.obey(edit self, line: Str) -> List<Text> {
   proved require @is_back_with_human()
+  claim if fails { identical(@game, old @game) }
+
+  // Rehearsals, hints and slips of typing change nothing, and the computer doesn't see them.
+  claim if not (commands.parse(line, (old self).view()) returns :move(_)) {
+    identical(@game, old @game) and identical(@computer, old @computer)
+  }
 
   match commands.parse(line, @view()) {
     :move(move) => @human_move(move)

@@ -50,6 +50,22 @@ test "the computer can't tell which of two look-alikes was discarded" {
   expect first.computer == second.computer
 }
 
+test "a refused move says why, changes nothing and shows the computer nothing" {
+  (typed, line, reason) = each(
+    ("look", "lay a b", "First draw, or take the discard."),
+    ("look", "discard a", "First draw, or take the discard."),
+    ("draw", "take", "You've drawn already. Discard to end your turn."),
+    ("draw", "lay a b a", "A card can only be danced once."),
+    ("draw\nlay c e f", "splice 1 a0", "That dance is yours already."),
+  )
+  var session = Session(1, :fool)
+  for earlier in typed.lines() { _ = session.respond(earlier) }
+
+  before = session
+  expect session.respond(line) == [reason]
+  expect session == before
+}
+
 test "the top discard can be tried before it's taken" {
   var session = Session(1, :fool)
   expect session.respond("try h")[0].ends_with("> Circle Left/3")

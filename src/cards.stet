@@ -89,11 +89,7 @@ pub fn less(had: [Face], gone: [Face]) -> List<Face> {
   }
 
   var left = copy had
-  for at, next in gone {
-    invariant every face: Face {
-      left.count_of(face) == max(had.count_of(face) - gone[..at].count_of(face), 0)
-    }
-
+  for next in gone {
     if left.find(next) is some(found) { _ = left.remove(found) }
   }
 

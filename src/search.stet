@@ -18,6 +18,8 @@ pub data Play {
 // Returns one play for each choice of cards that can be laid, or spliced into each rival dance.
 // The hand may be an imagined one, which repeats a card or has one that's on the table.
 pub fn plays(hand: [Card], player: Player, melds: [Meld], reach: Reach) -> List<Play> {
+  claim every play in result { play.move is :lay(_) | :splice(_, _) }
+
   var found = weavings(hand, [], reach.lay).map(run => Play {
     move: :lay(run),
     from_hand: run,

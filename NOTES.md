@@ -27,6 +27,8 @@
 - Playing the last card of a hand ends the turn, with no discard.
 - A card that was just taken may be discarded again. The computer only takes one to play it.
 - A rejected meld costs nothing, but the computer remembers its cards. It doesn't see a `try`.
+- A meld is only rejected if it isn't a dance. One that's refused for another reason, such as a
+  splice into a finished dance, just gets that reason, and the computer doesn't see its cards.
 - The computer can't tell look-alike cards apart. It forgets a card that it saw in your hand when
   any like it leaves, and only counts two if you show them together or take the second.
 - You seem to need a card most if it makes a lay of up to 5 cards, or a splice of up to 3, with

@@ -35,20 +35,47 @@ card with its gap. The cards that you add can't be a dance by themselves. A danc
 more is finished, and can't be stolen.
 
 ## What's proved
+The proofs start from a command that has been read, and stop short of what's printed. They don't
+rule out a panic.
+
+**Dances**
 - Every dance on the table brings all six dancers home on a whole number of bars. Once you've
   drawn, any run of your cards that does so can be laid.
-- The dancers found out of place in a run are exactly those who are, with where each ended up.
-  Printing them is only tested.
-- Every card is in exactly one hand, pile or dance, from the deal to the end.
-- A refused move leaves the cards and the turn as they were.
+- A lay or splice that you could otherwise make, but that isn't a dance, is rejected with its whole
+  run. The dancers found out of place in a run are exactly those who are, with where each ended up.
 - A splice is accepted exactly when it follows the rules above and keeps the old figures in order.
   It gives that dance to its player, and no other move changes a dance that's been laid.
-- The view of the game that a player is given doesn't depend on the cards in the other hand or the
-  stock. The computer chooses from that view and its memory of the cards you've shown.
-- Of the cards that the computer has rated for a discard, it picks one that you seem to need least.
-  Rating them is only tested.
+
+**Cards and turns**
+- Every card is in exactly one hand, pile or dance, from the deal of seven each to the end.
+- A turn starts with one draw or take, which moves the top card of that pile to your hand. Then any
+  card that you hold can be discarded, and goes on top of the discards. No move touches the other
+  hand.
+- The turn passes exactly when you discard or play your last card. Your hand is then filled to seven
+  from the top of the stock, as far as it goes. The game ends exactly when a turn ends with the stock
+  empty, and no move is accepted after that.
+- A refused move leaves the cards and the turn as they were.
+
+**The computer**
+- Each of its moves is chosen from its memory and its view of the game, and that view doesn't depend
+  on the cards in your hand or the stock. You can never move on its turn.
+- It only remembers what could be seen across the table. If two moves look alike, on tables that
+  look alike, and are both accepted, both rejected or both refused, it learns the same from each.
+- It remembers the cards that you take or show in a rejected meld, until cards like them leave your
+  hand, and you really hold all that it remembers. It learns nothing from a rehearsal or a hint.
+- It never discards a card that it rates as more needed than one that it keeps. A figure that it
+  remembers you collecting is always rated as needed. Whether a card would complete a play for you
+  is only tested.
+
+## What's checked at run time
+Each of the computer's moves goes through the same rules as yours, and an illegal one would stop the
+program.
 
 ## What's only tested
-Reading commands, all that's printed, the score, the hints, and the computer's memory and strategy.
-Its search is compared with one that tries every order. Each of its moves is checked at run time by
-the same rules as yours.
+- Reading commands, all that's printed, the score, the hints and the computer's strategy. Its search
+  is compared with one that tries every order.
+- The dancers that are named for a rejected lay or splice, by example and over whole games.
+- How the computer rates your needs, and when it says that it holds a card back. Both are compared
+  with a slow model over whole games, against each rival.
+- That its moves, like its memory, are the same whichever of two look-alike cards you play. Whole
+  games against the Fool are played both ways.

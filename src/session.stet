@@ -40,6 +40,7 @@ pub fn Session.respond(edit self, line: Str) -> List<Text> {
   claim @is_back_with_human()
 
   // There's no way around the claims on these two functions.
+  claim never uses Tells.new
   claim never uses Tells.note except [Session.play_watched]
   claim never uses Game.play except [Session.play_watched, Session.computer_move]
 

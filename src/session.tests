@@ -31,6 +31,17 @@ test "every hint is a legal move, and the verdict follows the score" {
   expect reply[reply.size - 1].starts_with(verdict)
 }
 
+test "you're warned of a last turn when it's the computer who will empty the stock" {
+  var session = Session(5, :fool)
+  while session.view().stock_size > 11 { _ = follow_hint(edit session) }
+  expect session.view().phase == :drawing
+  expect session.look().has("The music is ending. This could be your last turn.")
+
+  _ = follow_hint(edit session)
+  while session.view().phase == :playing { _ = follow_hint(edit session) }
+  expect session.is_over()
+}
+
 test "the computer sees a rejected meld, but not a rehearsal" {
   var session = Session(1, :fool)
   for line in ["draw", "try a b"] { _ = session.respond(line) }

@@ -283,6 +283,15 @@ pub spec fn Game.hand(self, player: Player) -> [Card] { @hands[Int(player)] }
 
 pub spec fn Game.top_discard(self) -> Card? { @discards.last() }
 
+// The stock is too deep for what's left of the computer's turn to empty it.
+pub spec fn Game.outlasts_computers_turn(self) -> Bool {
+  match @phase {
+    :drawing => @turn == :human or @stock.size > 8
+    :playing => @turn == :computer and @stock.size > 7
+    :over => false
+  }
+}
+
 pub fn Game.view(self, player: Player) -> View {
   claim result.hand == @hand(player) and result.top_discard == @top_discard()
 
@@ -302,6 +311,9 @@ pub proof fn view_hides_other_cards(a: Game, b: Game, player: Player) {
   require a.discards == b.discards and a.melds == b.melds and a.phase == b.phase
   claim a.view(player) == b.view(player)
 }
+
+// Whether the game could end before the player whose turn it is gets another.
+pub fn View.could_be_last_turn(self) -> Bool { @stock_size <= hand_size + 1 }
 
 // A player scores a point for each bar of the dances that they own.
 pub fn View.score(self, player: Player) -> Int {

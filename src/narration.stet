@@ -1,7 +1,7 @@
 // Tells the player what has happened, and what they can do next. `rival` is the computer's name.
 import ./cards { Card }
 import ./dances { Dance, NotADance }
-import ./game { Move, Player, Refusal, View, hand_size }
+import ./game { Move, Player, Refusal, View }
 import ./show
 import ./splices { BadSplice }
 
@@ -46,7 +46,7 @@ pub fn hand_and_prompt(view: View) -> List<Text> {
   var lines = show.hand(view.hand)
   if view.stock_size == 0 {
     lines.push("The stock is empty, so this is the last turn.")
-  } else if view.stock_size <= hand_size + 1 {
+  } else if view.could_be_last_turn() {
     lines.push("The music is ending. This could be your last turn.")
   }
 

@@ -84,12 +84,22 @@ fn Session.obey(edit self, line: Str) -> List<Text> {
 fn Session.human_move(edit self, move: Move) -> List<Text> {
   proved require @is_back_with_human()
 
+  // A turn that starts with no warning isn't the last, whatever either player does.
+  claim if succeeds and not (old self).view().could_be_last_turn() {
+    @game.phase == :drawing or (@game.phase == :playing and not @view().could_be_last_turn())
+  }
+
   before = @view()
   @play_watched(move)
   var lines = narration.move(:human, move, before, @view(), @rival())
   if @game.turn == :human { return lines + narration.hand_and_prompt(@view()) }
 
-  while @game.turn == :computer and @game.phase != :over { lines.append(@computer_move()) }
+  while @game.turn == :computer and @game.phase != :over {
+    invariant before.could_be_last_turn() or @game.outlasts_computers_turn()
+
+    lines.append(@computer_move())
+  }
+
   lines + @look()
 }
 

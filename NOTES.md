@@ -23,6 +23,8 @@
 - The deck has 72 cards: eight figures, at one, two or three hops, in three copies each.
 - The human goes first. The game ends after the turn that empties the stock, so the human may get
   one turn more than the computer. Equal bars are a tie, and cards left in a hand cost nothing.
+- You're warned whenever your turn and the computer's could empty the stock between them, which is
+  from 16 cards before your draw, and 15 after it. So the warning usually comes a few turns early.
 - A dance has no least length, so a pair will do. Nobody can splice into their own dance.
 - Playing the last card of a hand ends the turn, with no discard.
 - A card that was just taken may be discarded again. The computer only takes one to play it.

@@ -312,8 +312,12 @@ pub proof fn view_hides_other_cards(a: Game, b: Game, player: Player) {
   claim a.view(player) == b.view(player)
 }
 
-// Whether the game could end before the player whose turn it is gets another.
-pub fn View.could_be_last_turn(self) -> Bool { @stock_size <= hand_size + 1 }
+// Whether the game could end before the player whose turn it is gets another. A turn can use a
+// card for its draw and a whole hand for its top-up, and the rival's turn follows this one.
+pub fn View.could_be_last_turn(self) -> Bool {
+  draws_left = if @phase == :drawing { 2 } else { 1 }
+  @stock_size <= draws_left + 2 * hand_size
+}
 
 // A player scores a point for each bar of the dances that they own.
 pub fn View.score(self, player: Player) -> Int {

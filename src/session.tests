@@ -42,6 +42,18 @@ test "you're warned of a last turn when it's the computer who will empty the sto
   expect session.is_over()
 }
 
+test "the warning starts once two turns could empty the stock" {
+  (phase, stock_size, warnings) = each(
+    (game.Phase.drawing, 17, 0),
+    (game.Phase.drawing, 16, 1),
+    (game.Phase.playing, 16, 0),
+    (game.Phase.playing, 15, 1),
+    (game.Phase.playing, 0, 1),
+  )
+  lines = narration.hand_and_prompt(View { ..Game.deal(1).view(:human), phase, stock_size })
+  expect lines.count(line => line.ends_with("last turn.")) == warnings
+}
+
 test "the computer sees a rejected meld, but not a rehearsal" {
   var session = Session(1, :fool)
   for line in ["draw", "try a b"] { _ = session.respond(line) }

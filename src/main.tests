@@ -36,9 +36,9 @@ test "a rejected meld shows who is in the wrong place" with scenarios {
   ]
 }
 
-// The reply to a splice with seed 194, once the Fool has laid Cross Over/1 and Cross Over/3 as
-// dance
-// 2. The hand has b: Half Hey/3, d: Circle Left/2, e: Circle Left/3 and f: Circle Right/2.
+// The reply to a splice with seed 194, once the Fool has laid its second dance, of Cross Over/1 and
+// Cross Over/3. The hand has b: Half Hey/3, d: Circle Left/2, e: Circle Left/3 and
+// f: Circle Right/2.
 fn reply_to_splice(gaps: Str) -> List<Text> {
   printed = transcript("--seed 194", "take\ndiscard h\ndraw\nsplice 2 {gaps}\n")
   lines = printed.lines()
@@ -70,6 +70,14 @@ test "a rejected splice that brings everyone home says what else is wrong" with 
     == ["All six are home.", "It takes 9 hops, and stops 3 short of a whole bar."]
   expect reply_to_splice("d0 f0")
     == ["Those cards are a dance by themselves, so they can't steal. You can lay them."]
+}
+
+test "a rejected splice only suggests an ending that would steal the dance" with scenarios {
+  expect reply_to_splice("d1").last()
+    == "Ending with Circle Left/2 would bring them home on the bar."
+
+  // Half Hey/1 would bring them home, but it and Half Hey/3 are a dance by themselves.
+  expect reply_to_splice("b0").last() == "It takes 7 hops, and stops 1 short of a whole bar."
 }
 
 const holds_back = "The Fool eyes you, and holds a card back."

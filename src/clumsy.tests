@@ -9,9 +9,7 @@ pub fn next_line(view: View, edit rng: random.Rng) -> Text {
     return if rng.below(2) == 0 { "draw" } else { "take" }
   }
 
-  var letters = List.filled_by(view.hand.size, at => "{show.letter(at)}")
-  rng.shuffle(edit letters)
-  letters.truncate(1 + rng.below(3))
+  letters = some_letters(view, edit rng)
   match rng.below(8) {
     0 => "lay {letters.join(" ")}"
     1 => splice_line(view, letters, edit rng)
@@ -19,6 +17,20 @@ pub fn next_line(view: View, edit rng: random.Rng) -> Text {
     3 | 4 => "discard {letters[0]}"
     else => hints.hint(view).strip_prefix("Hint: ") else "discard {letters[0]}"
   }
+}
+
+// A lay, or a splice into any dance on the table.
+pub fn any_meld(view: View, edit rng: random.Rng) -> Text {
+  letters = some_letters(view, edit rng)
+  if view.melds.is_empty() or rng.below(4) == 0 { return "lay {letters.join(" ")}" }
+  splice_line(view, letters, edit rng)
+}
+
+fn some_letters(view: View, edit rng: random.Rng) -> List<Text> {
+  var letters = List.filled_by(view.hand.size, at => "{show.letter(at)}")
+  rng.shuffle(edit letters)
+  letters.truncate(1 + rng.below(3))
+  letters
 }
 
 fn splice_line(view: View, letters: [Text], edit rng: random.Rng) -> Text {

@@ -2,7 +2,8 @@ import random
 import ./cards { Card, faces }
 import ./clumsy
 import ./figures { Figure }
-import ./helpers { run_of }
+import ./game { Meld }
+import ./helpers { is_accepted, run_of }
 import ./onlooker { Onlooker }
 
 // Types what the hint says, or discards if it has nothing to suggest.
@@ -179,6 +180,49 @@ test "in whole games, each rejected lay or splice names exactly its strays" {
   }
 
   expect lays >= 10 and splices_seen >= 10
+}
+
+fn as_rehearsal(line: Str) -> Text { line.replace("lay", "try").replace("splice", "try") }
+
+// The card that would make a meld legal if it came last, whoever holds it.
+fn legal_ending(move: Move, melds: [Meld]) -> Card? {
+  cards.deck().first_where(card => match move {
+    :lay(run) => dances.is_dance(run + [card])
+    :splice(at, woven) => melds[at].owner == :computer
+      and not woven.has(card)
+      and is_accepted(melds[at].dance, woven + [card])
+    :draw | :pick_up | :discard(_) => false
+  })
+}
+
+test "in whole games, an ending is suggested just when it would make the meld legal" {
+  set_time_limit(120s)
+  var lays = 0, steals = 0
+  for seed in 0..15 {
+    var session = Session(seed, :fool), rng = random.new(seed)
+    while not session.is_over() {
+      view = session.view()
+      for _ in 0..3 {
+        line = clumsy.any_meld(view, edit rng)
+        :move(move) = commands.parse(line, view) else panic("it's a meld")
+        ending = legal_ending(move, view.melds)
+        expected =
+          ending.map(card => "Ending with {card.title()} would bring them home on the bar.")
+        rehearsed = session.respond(as_rehearsal(line))
+        expect rehearsed.first_where(said => said.starts_with("Ending")) == expected
+
+        if view.phase == :drawing { continue }
+        var trial = copy session
+        expect trial.respond(line).first_where(said => said.starts_with("Ending")) == expected
+        if ending is none { continue }
+        if move is :lay(_) { lays += 1 } else { steals += 1 }
+      }
+
+      _ = follow_hint(edit session)
+    }
+  }
+
+  expect lays >= 10 and steals >= 10
 }
 
 // Retypes a line for a hand with the same faces, choosing among look-alikes from the other end.

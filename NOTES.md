@@ -29,6 +29,8 @@
 - Playing the last card of a hand ends the turn, with no discard.
 - A card that was just taken may be discarded again. The computer only takes one to play it.
 - A rejected meld costs nothing, but the computer remembers its cards. It doesn't see a `try`.
+- A rehearsal or a rejection names the card that would make the meld legal if it came last, if
+  there is one, whether or not a copy is still to be had. For a splice, it has to be able to steal.
 - A meld is only rejected if it isn't a dance. One that's refused for another reason, such as a
   splice into a finished dance, just gets that reason, and the computer doesn't see its cards.
 - The computer can't tell look-alike cards apart. It forgets a card that it saw in your hand when

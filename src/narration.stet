@@ -1,7 +1,8 @@
 // Tells the player what has happened, and what they can do next. `rival` is the computer's name.
-import ./cards { Card }
-import ./dances { Dance, NotADance }
-import ./game { Move, Player, Refusal, View }
+import ./cards { Card, deck }
+import ./dances { NotADance }
+import ./game { Meld, Move, Player, Refusal, View }
+import ./search
 import ./show
 import ./splices { BadSplice }
 
@@ -60,9 +61,23 @@ fn prompt(view: View) -> Text {
   if view.top_discard is some(card) { "{draw} or take ({card.title()})?" } else { "{draw}?" }
 }
 
-pub fn splice_rehearsal(dance: Dance, woven: [Card]) -> List<Text> {
-  var lines = show.rehearsal(woven)
-  _ = splices.splice(dance, woven) catch e {
+// `run` is the whole run of a meld that wasn't a dance.
+pub fn rejection(made: Move, run: [Card], view: View, rival: Str) -> List<Text> {
+  ["That's not a dance. You take your cards back, but the {rival} saw them."]
+    + if made is :splice(at, _) {
+      splice_rehearsal(view.melds[at], run)
+    } else {
+      lay_rehearsal(run)
+    }
+}
+
+pub fn lay_rehearsal(run: [Card]) -> List<Text> { show.rehearsal(run, search.finisher(run)) }
+
+pub fn splice_rehearsal(meld: Meld, woven: [Card]) -> List<Text> {
+  // Coming home isn't enough for a splice, so an ending is only suggested if it would steal.
+  ending = deck().first_where(card => not woven.has(card) and would_steal(meld, woven + [card]))
+  var lines = show.rehearsal(woven, ending)
+  _ = splices.splice(meld.dance, woven) catch e {
     match e {
       BadSplice(problem) => lines.push(bad_splice(problem))
       NotADance(_) => {}  // The rehearsal has shown why.
@@ -70,6 +85,11 @@ pub fn splice_rehearsal(dance: Dance, woven: [Card]) -> List<Text> {
   }
 
   lines
+}
+
+fn would_steal(meld: Meld, woven: [Card]) -> Bool {
+  _ = splices.splice(meld.dance, woven) catch _ { return false }
+  meld.owner != :human
 }
 
 pub table refusal(reason: Refusal) -> Str {

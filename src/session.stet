@@ -49,17 +49,13 @@ pub fn Session.respond(edit self, line: Str) -> List<Text> {
       Mistake(mistake) => [mistake.message]
       Refusal(refusal) => [narration.refusal(refusal)]
       BadSplice(problem) => [narration.bad_splice(problem)]
-      NotADance(rejected) => {
-        ["That's not a dance. You take your cards back, but the {@rival()} saw them."]
-          + show.rehearsal(rejected.run)
-      }
     }
   }
 }
 
 fn Session.obey(edit self, line: Str) -> List<Text> {
   proved require @is_back_with_human()
-  claim if fails { identical(@game, old @game) }
+  claim if fails or Session.play_watched failed _ { identical(@game, old @game) }
 
   // Rehearsals, hints and slips of typing change nothing, and the computer doesn't see them.
   claim if not (commands.parse(line, (old self).view()) returns :move(_)) {
@@ -68,8 +64,8 @@ fn Session.obey(edit self, line: Str) -> List<Text> {
 
   match commands.parse(line, @view()) {
     :move(move) => @human_move(move)
-    :rehearse(run) => show.rehearsal(run)
-    :rehearse_splice(at, woven) => narration.splice_rehearsal(@game.melds[at].dance, woven)
+    :rehearse(run) => narration.lay_rehearsal(run)
+    :rehearse_splice(at, woven) => narration.splice_rehearsal(@game.melds[at], woven)
     :hint => [hints.hint(@view())]
     :look => @look()
     :help => [help.commands]
@@ -90,7 +86,10 @@ fn Session.human_move(edit self, move: Move) -> List<Text> {
   }
 
   before = @view()
-  @play_watched(move)
+  @play_watched(move) catch NotADance(rejected) {
+    return narration.rejection(move, rejected.run, before, @rival())
+  }
+
   var lines = narration.move(:human, move, before, @view(), @rival())
   if @game.turn == :human { return lines + narration.hand_and_prompt(@view()) }
 

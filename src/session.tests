@@ -98,7 +98,8 @@ test "the top discard can be tried before it's taken" {
 
 test "rehearsing a splice warns if its cards are a dance of their own" {
   dance = dances.Dance.of(run_of("cross_over/1 cross_over/3"))
-  lines = narration.splice_rehearsal(dance, dance.cards + run_of("middles/1 middles/3"))
+  woven = dance.cards + run_of("middles/1 middles/3")
+  lines = narration.splice_rehearsal(Meld { owner: :computer, dance }, woven)
   expect lines[lines.size - 1] == narration.bad_splice(:dance_of_its_own)
 }
 

@@ -3,7 +3,6 @@ import ./cards { Card }
 import ./dances { hops_per_bar }
 import ./figures { Formation, home }
 import ./game { Meld, View }
-import ./search
 import ./splices
 
 const line_width = 80
@@ -96,15 +95,15 @@ pub fn score(view: View, rival: Str) -> Text {
   "You have {view.score(:human).with_noun("bar")} and the {rival} has {view.score(:computer)}."
 }
 
-// Performs a run a figure at a time, and says how it ends.
-pub fn rehearsal(run: [Card]) -> List<Text> {
+// Performs a run a figure at a time, says how it ends, and suggests `ending` as one more card.
+pub fn rehearsal(run: [Card], ending: Card? = none) -> List<Text> {
   var panels: List<Panel> = [standing("From home", home)]
   for at, card in run {
     panels.push(standing("> {card.title()}", dances.perform(run[..at + 1])))
   }
 
   var lines = side_by_side(panels) + strays(run) + [timing(dances.hops(run))]
-  if search.finisher(run) is some(card) {
+  if ending is some(card) {
     lines.push("Ending with {card.title()} would bring them home on the bar.")
   }
 

@@ -103,6 +103,12 @@ test "rehearsing a splice warns if its cards are a dance of their own" {
   expect lines[lines.size - 1] == narration.bad_splice(:dance_of_its_own)
 }
 
+test "rehearsing a splice warns if the dance is your own" {
+  var session = Session(1, :fool)
+  for line in ["draw", "lay c e f"] { _ = session.respond(line) }
+  expect session.respond("try 1 a0").last() == "That dance is yours already."
+}
+
 type Small = Int where 0 <= it <= 8
 
 type Step =

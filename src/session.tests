@@ -232,6 +232,38 @@ test "in whole games, an ending is suggested just when it would make the meld le
   expect lays >= 10 and steals >= 10
 }
 
+test "in whole games, a rehearsal foretells what the real meld would do" {
+  set_time_limit(120s)
+  var outcomes = Set<Text>()
+  for seed in 0..15 {
+    var session = Session(seed, :fool), rng = random.new(seed)
+    while not session.is_over() {
+      for _ in 0..10 {
+        if session.view().phase == :drawing { break }
+
+        line = clumsy.any_meld(session.view(), edit rng)
+        rehearsed = session.respond(as_rehearsal(line))
+        var trial = copy session
+        reply = trial.respond(line)
+        if trial.game != session.game {
+          expect rehearsed.last_items(2) is ["All six are home.", timing]
+            and timing.contains("fill")
+          outcomes.add("accepted")
+        } else {
+          is_rejected = reply[0].starts_with("That's not a dance.")
+          expect if is_rejected { rehearsed == reply[1..] } else { rehearsed.last() == reply[0] }
+          outcomes.add(reply[0])
+        }
+      }
+
+      _ = follow_hint(edit session)
+    }
+  }
+
+  // Accepted, rejected, and refused for a finished dance, your own, or cards that are a dance.
+  expect outcomes.size == 5
+}
+
 // Retypes a line for a hand with the same faces, choosing among look-alikes from the other end.
 fn with_other_copies(line: Str, hand: [Card], other_hand: [Card]) -> Text {
   words = line.words().list()

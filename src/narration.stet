@@ -1,6 +1,6 @@
 // Tells the player what has happened, and what they can do next. `rival` is the computer's name.
 import ./cards { Card, deck }
-import ./dances { NotADance }
+import ./dances { Dance, NotADance }
 import ./game { Meld, Move, Player, Refusal, View }
 import ./search
 import ./show
@@ -74,8 +74,11 @@ pub fn rejection(made: Move, run: [Card], view: View, rival: Str) -> List<Text> 
 pub fn lay_rehearsal(run: [Card]) -> List<Text> { show.rehearsal(run, search.finisher(run)) }
 
 pub fn splice_rehearsal(meld: Meld, woven: [Card]) -> List<Text> {
+  if meld.owner == :human { return show.rehearsal(woven) + [refusal(:own_dance)] }
+
   // Coming home isn't enough for a splice, so an ending is only suggested if it would steal.
-  ending = deck().first_where(card => not woven.has(card) and would_steal(meld, woven + [card]))
+  ending =
+    deck().first_where(card => not woven.has(card) and can_splice(meld.dance, woven + [card]))
   var lines = show.rehearsal(woven, ending)
   _ = splices.splice(meld.dance, woven) catch e {
     match e {
@@ -87,9 +90,9 @@ pub fn splice_rehearsal(meld: Meld, woven: [Card]) -> List<Text> {
   lines
 }
 
-fn would_steal(meld: Meld, woven: [Card]) -> Bool {
-  _ = splices.splice(meld.dance, woven) catch _ { return false }
-  meld.owner != :human
+fn can_splice(dance: Dance, woven: [Card]) -> Bool {
+  _ = splices.splice(dance, woven) catch _ { return false }
+  true
 }
 
 pub table refusal(reason: Refusal) -> Str {

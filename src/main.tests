@@ -104,6 +104,14 @@ test "a card that pairs with one from a rejected lay is withheld" with scenarios
     == [holds_back, "The Fool discards Half Hey/1."]
 }
 
+test "the card that a long rejected lay lacks is withheld" with scenarios {
+  expect transcript("--seed 645", "draw\nlay a b c d e\n").contains("Ending with Second Corners/1")
+  expect fools_ending(645, ["draw", "try a b c d e", "discard h"])[1]
+    == "The Fool discards Second Corners/1."
+  expect fools_ending(645, ["draw", "lay a b c d e", "discard h"])
+    == [holds_back, "The Fool discards Half Hey/1."]
+}
+
 test "a card that would mend a rejected splice is withheld" with scenarios {
   // Card a is First Corners/2.
   expect fools_ending(223, ["d", "x h", "d", "try 1 a0", "x h"])

@@ -1,5 +1,7 @@
-import ./dances { Dance }
-import ./helpers { face_of, faces_of, run_of }
+import random
+import ./cards { Card, deck, faces }
+import ./dances { Dance, is_dance }
+import ./helpers { every_insertion, face_of, faces_of, is_accepted, run_of }
 
 test "picking up a card shows a need for its partner, and for its figure" {
   var tells = Tells()
@@ -62,4 +64,42 @@ test "a card can be needed for a splice into a dance that has one like it" {
   var tells = Tells()
   tells.note(:showed(faces_of("circle_left/2")))
   expect tells.need(face_of("circle_left/2"), [Meld { owner: :computer, dance }]) == :completes_play
+}
+
+// The cards that would make a run legal if they went somewhere in it. The run is a lay, or a splice
+// into `stolen`.
+fn menders(run: [Card], stolen: Dance?) -> List<Card> {
+  deck().filter(
+    card => not run.has(card) and every_insertion(run, [card], 1)[1..].any(longer => {
+      if stolen is some(dance) { is_accepted(dance, longer) } else { is_dance(longer) }
+    })
+  )
+}
+
+test "however many cards were shown, each card that would mend their meld is needed" {
+  set_time_limit(120s)
+  shown_size = each(1..=7)
+  pair = Dance.of(run_of("circle_left/1 circle_right/3"))
+  stolen: Dance? = if each(false, true) { pair } else { none }
+  base = stolen?.cards else []
+  melds = [Meld { owner: if stolen is none { :human } else { :computer }, dance: pair }]
+
+  var rng = random.new(1), mended = 0
+  for _ in 0..1000 {
+    var shown = deck().filter(card => not base.has(card)), run = copy base
+    rng.shuffle(edit shown)
+    shown.truncate(shown_size)
+    for card in shown { run.insert(rng.below(run.size + 1), card) }
+
+    var tells = Tells()
+    tells.note(:showed(faces(shown)))
+    for face in Set.of(faces(menders(run, stolen))) {
+      expect tells.need(face, melds) == :completes_play
+      mended += 1
+    }
+
+    if mended >= 15 { break }
+  }
+
+  expect mended >= 15
 }

@@ -35,9 +35,9 @@
   splice into a finished dance, just gets that reason, and the computer doesn't see its cards.
 - The computer can't tell look-alike cards apart. It forgets a card that it saw in your hand when
   any like it leaves, and only counts two if you show them together or take the second.
-- You seem to need a card most if it makes a lay of up to 5 cards, or a splice of up to 3, with
-  cards seen in your hand. Next is a figure that you've taken, and haven't since discarded or passed
-  over.
+- You seem to need a card most if it makes a lay or a splice, of any length, with cards seen in your
+  hand. Next is a figure that you've taken, and haven't since discarded or passed over. Among cards
+  that you need alike, the computer discards the one that's least use to itself.
 - The computer says when it gives up a better card in order to hold one back.
 - The Fool looks for lays of up to 3 cards and splices of up to 2, as hints do. The Foreman looks
   for 4 and 3, and the Squire for 8 and 4.

@@ -1,7 +1,7 @@
 // A slow model of what the human seems to need, written from NOTES.md. It shares nothing with the
 // computer's memory or its search.
 import ./cards { Card }
-import ./dances { Dance, is_dance }
+import ./dances { Dance, hops, is_dance }
 import ./figures { Figure }
 import ./game { Meld, Move, View }
 import ./helpers { every_insertion, is_accepted }
@@ -40,7 +40,7 @@ pub fn Onlooker.need(self, card: Card, melds: [Meld]) -> Need {
   var held = List<Card>()
   for each, count in @seen { held.grow_by(count, each) }
 
-  can_lay = every_insertion([card], held, 4).any(run => is_dance(run))
+  can_lay = any_insertion([card], held, run => is_dance(run))
   if can_lay or melds.any(meld => meld.owner == :computer and can_steal(meld.dance, card, held)) {
     return :completes_play
   }
@@ -55,7 +55,25 @@ fn can_steal(dance: Dance, card: Card, held: [Card]) -> Bool {
   }
 
   every_insertion(base.cards, [first_copy(card)], 1)[1..]
-    .any(run => every_insertion(run, held, 2).any(woven => is_accepted(base, woven)))
+    .any(run => any_insertion(run, held, woven => is_accepted(base, woven)))
+}
+
+// Whether some way to insert any of the cards into a run is legal. It gives up on a run that the
+// cards can't bring to a whole bar.
+fn any_insertion(run: [Card], held: [Card], is_legal: fn([Card]) -> Bool) -> Bool {
+  if not can_fill_bar(hops(run), held) { return false }
+  next = held.first() else return is_legal(run)
+  if any_insertion(run, held[1..], is_legal) { return true }
+  for at in 0..=run.size {
+    if any_insertion(run[..at] + [next] + run[at..], held[1..], is_legal) { return true }
+  }
+
+  false
+}
+
+fn can_fill_bar(so_far: Int, held: [Card]) -> Bool {
+  next = held.first() else return so_far % 4 == 0
+  can_fill_bar(so_far, held[1..]) or can_fill_bar(so_far + next.hops, held[1..])
 }
 
 fn first_copy(card: Card) -> Card { Card { ..card, copy_number: 1 } }

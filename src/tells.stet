@@ -15,9 +15,6 @@ pub type Tells {
   collected: Set<Figure>,
 }
 
-// How far a person is expected to see.
-const human_reach = Reach { lay: 5, splice: 3 }
-
 pub fn Tells.new() -> Tells { Tells { held: [], collected: Set() } }
 
 pub fn Tells.note(edit self, sighting: Sighting) {
@@ -48,8 +45,14 @@ pub fn Tells.note(edit self, sighting: Sighting) {
 pub fn Tells.need(self, face: Face, melds: [Meld]) -> Need {
   claim result == :completes_play or (result == :collects_figure) == @collected.has(face.figure)
 
-  hand = (@held + [face]).map(each => each.first_copy())
-  plays = search.plays(hand, :human, melds, human_reach)
-  if plays.any(play => play.from_hand.has(face.first_copy())) { return :completes_play }
+  // Lays come first, since long splices are slow to search, and a large hand usually has a lay.
+  if @could_play(face, []) or @could_play(face, melds) { return :completes_play }
   if @collected.has(face.figure) { :collects_figure } else { :unknown }
+}
+
+// Whether a card makes a lay, or a splice into one of `melds`, with cards that were seen.
+fn Tells.could_play(self, face: Face, melds: [Meld]) -> Bool {
+  hand = (@held + [face]).map(each => each.first_copy())
+  plays = search.plays(hand, :human, melds, Reach { lay: hand.size, splice: hand.size })
+  plays.any(play => play.from_hand.has(face.first_copy()))
 }

@@ -113,6 +113,14 @@ test "the card that a long rejected lay lacks is withheld" with scenarios {
 }
 
 test "a card that would mend a rejected splice is withheld" with scenarios {
+  // Card a is a First Corners, so Second Corners/1 makes no lay with it.
+  expect fools_ending(30, ["d", "x h", "d", "try 1 a1", "x h"])[1]
+    == "The Fool discards Second Corners/1."
+  expect fools_ending(30, ["d", "x h", "d", "splice 1 a1", "x h"])
+    == [holds_back, "The Fool discards Cross Over/2."]
+}
+
+test "a card that pairs with one from a rejected splice is withheld" with scenarios {
   // Card a is First Corners/2.
   expect fools_ending(223, ["d", "x h", "d", "try 1 a0", "x h"])
     == ["The Fool draws from the stock.", "The Fool discards First Corners/2."]

@@ -39,7 +39,13 @@ pub fn Session.respond(edit self, line: Str) -> List<Text> {
   proved require @is_back_with_human()
   claim @is_back_with_human()
 
+  // Each line is obeyed once, and nothing else changes the game.
+  claim Session.obey.calls.size == 1
+  claim before Session.obey(session, obeyed) { identical(session, old self) and obeyed == line }
+  claim every Session.obey(session, _) returned _ { identical(self, session) }
+
   // There's no way around the claims on these two functions.
+  claim never uses Game.deal
   claim never uses Tells.new
   claim never uses Tells.note except [Session.play_watched]
   claim never uses Game.play except [Session.play_watched, Session.computer_move]
@@ -56,6 +62,18 @@ pub fn Session.respond(edit self, line: Str) -> List<Text> {
 fn Session.obey(edit self, line: Str) -> List<Text> {
   proved require @is_back_with_human()
   claim if fails or Session.play_watched failed _ { identical(@game, old @game) }
+
+  // The move that's read is put to the rules, once, in the game as it stood.
+  claim if commands.parse(line, (old self).view()) returns :move(move) {
+    Session.play_watched.calls.size == 1 and Session.play_watched(move: move) called
+  }
+
+  claim before Session.play_watched(session, _) { identical(session, old self) }
+
+  // Until the turn passes, the game stays as that move left it.
+  claim every Session.play_watched(session, _) returned _ {
+    session.game.turn == :computer or identical(self, session)
+  }
 
   // Rehearsals, hints and slips of typing change nothing, and the computer doesn't see them.
   claim if not (commands.parse(line, (old self).view()) returns :move(_)) {
@@ -105,6 +123,11 @@ fn Session.human_move(edit self, move: Move) -> List<Text> {
 // Makes the human's move while the computer looks on.
 fn Session.play_watched(edit self, move: Move) {
   proved require @is_back_with_human()
+
+  // The rules alone decide whether the move is made, and what it does.
+  claim Game.play.calls.size == 1 and succeeds == Game.play returned _
+  claim before Game.play(played, made) { identical(played, old @game) and made == move }
+  claim every Game.play(played, _) returned _ { identical(@game, played) }
 
   // It remembers a card that's taken, and forgets one for each like it that leaves the hand.
   claim if succeeds {

@@ -294,6 +294,8 @@ pub spec fn Game.outlasts_computers_turn(self) -> Bool {
 
 pub fn Game.view(self, player: Player) -> View {
   claim result.hand == @hand(player) and result.top_discard == @top_discard()
+  claim result.melds == @melds and result.stock_size == @stock.size
+  claim result.player == player and result.phase == @phase
 
   View {
     player,
@@ -321,5 +323,11 @@ pub fn View.could_be_last_turn(self) -> Bool {
 
 // A player scores a point for each bar of the dances that they own.
 pub fn View.score(self, player: Player) -> Int {
+  claim result * 4 == @melds.sum(meld => hops_for(player, meld))
+
   @melds.sum(meld => if meld.owner == player { meld.dance.bars() } else { 0 })
+}
+
+spec fn hops_for(player: Player, meld: Meld) -> Int {
+  if meld.owner == player { meld.dance.cards.sum(card => card.hops) } else { 0 }
 }

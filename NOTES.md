@@ -2,11 +2,18 @@
 
 ## Open questions about the spec
 - **May any splice steal?** Figures that are a dance by themselves fit into any gap of any dance, so
-  every meld would also be a steal, with nothing to work out. Here such a splice is refused.
+  every meld would also be a steal, with nothing to work out. Here such a splice is refused. One
+  result is that a dance made only of Half Rounds can never be stolen, though its gaps are numbered.
 - **Can a dance be stolen for ever?** If so, one dance swallows the table and the last thief wins.
   Here a dance of four bars or more is finished, and can't be stolen.
 - **How does the game end?** Going out would leave players waiting with one or two cards and nothing
   to hunt for. Here hands are topped up, the game ends with the stock, and the most bars win.
+- **Is a splice that's refused a "rejected meld"?** Here it's only one if it isn't a dance. A splice
+  into a finished dance or your own, or of cards that are a dance by themselves, just gets that
+  reason. No dancers are shown, and the computer doesn't see its cards. It could show both.
+- **Should a card for a short meld be held back before one for a long meld?** Here they rank alike.
+  So once most of your hand has been seen, all of the computer's cards may be needed, and it may
+  discard the very one that your rejected meld lacked.
 
 ## Rules that must always hold
 1. Every dance on the table, performed in order, brings all six dancers home on a whole number of
@@ -31,8 +38,6 @@
 - A rejected meld costs nothing, but the computer remembers its cards. It doesn't see a `try`.
 - A rehearsal or a rejection names the card that would make the meld legal if it came last, if
   there is one, whether or not a copy is still to be had. For a splice, it has to be able to steal.
-- A meld is only rejected if it isn't a dance. One that's refused for another reason, such as a
-  splice into a finished dance, just gets that reason, and the computer doesn't see its cards.
 - The computer can't tell look-alike cards apart. It forgets a card that it saw in your hand when
   any like it leaves, and only counts two if you show them together or take the second.
 - You seem to need a card most if it makes a lay or a splice, of any length, with cards seen in your

@@ -55,6 +55,9 @@ rule out a panic.
   from the top of the stock, as far as it goes. The game ends exactly when a turn ends with the stock
   empty, and no move is accepted after that.
 - A refused move leaves the cards and the turn as they were.
+- A player's score is the number of bars in the dances that they own.
+- If the game judges that a turn can't be your last, you get another, whatever either of you plays.
+  Printing the warning otherwise is only tested.
 
 **The computer**
 - Each of its moves is chosen from its memory and its view of the game, and that view doesn't depend
@@ -72,10 +75,13 @@ Each of the computer's moves goes through the same rules as yours, and an illega
 program.
 
 ## What's only tested
-- Reading commands, all that's printed, the score, the hints and the computer's strategy. Its search
-  is compared with one that tries every order.
+- Reading commands, all that's printed, the verdict, the hints and the computer's strategy. Its
+  search is compared with one that tries every order.
+- That a rehearsal foretells what the real meld would do, and that an ending is suggested just when
+  it would make the meld legal, over whole games.
 - The dancers that are named for a rejected lay or splice, by example and over whole games.
 - How the computer rates your needs, and when it says that it holds a card back. Both are compared
-  with a slow model over whole games, against each rival.
+  with a slow model over whole games, against each rival. A card that would mend a meld that you
+  showed is checked to be needed, for melds of every size.
 - That its moves, like its memory, are the same whichever of two look-alike cards you play. Whole
   games against the Fool are played both ways.

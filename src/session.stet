@@ -44,7 +44,7 @@ pub fn Session.respond(edit self, line: Str) -> List<Text> {
   claim before Session.obey(session, obeyed) { identical(session, old self) and obeyed == line }
   claim every Session.obey(session, _) returned _ { identical(self, session) }
 
-  // There's no way around the claims on these two functions.
+  // The game and the memory are never reset, and only change by way of these two functions.
   claim never uses Game.deal
   claim never uses Tells.new
   claim never uses Tells.note except [Session.play_watched]

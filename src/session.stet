@@ -61,6 +61,7 @@ pub fn Session.respond(edit self, line: Str) -> List<Text> {
 
 fn Session.obey(edit self, line: Str) -> List<Text> {
   proved require @is_back_with_human()
+  claim @is_back_with_human()
   claim if fails or Session.play_watched failed _ { identical(@game, old @game) }
 
   // The move that's read is put to the rules, once, in the game as it stood.
@@ -97,6 +98,7 @@ fn Session.obey(edit self, line: Str) -> List<Text> {
 
 fn Session.human_move(edit self, move: Move) -> List<Text> {
   proved require @is_back_with_human()
+  claim @is_back_with_human()
 
   // A turn that starts with no warning isn't the last, whatever either player does.
   claim if succeeds and not (old self).view().could_be_last_turn() {

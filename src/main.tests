@@ -112,6 +112,12 @@ test "the card that a long rejected lay lacks is withheld" with scenarios {
     == [holds_back, "The Fool discards Half Hey/1."]
 }
 
+test "a card for a pair is withheld before one for a longer play" with scenarios {
+  // Middles/3 would pair with card b, and Circle Right/3 would make a play of four cards.
+  expect not transcript("--seed 198", "draw\nlay a b f\n").contains("Ending with")
+  expect fools_ending(198, ["draw", "lay a b f", "x h"])[1] == "The Fool discards Circle Right/3."
+}
+
 test "a card that would mend a rejected splice is withheld" with scenarios {
   // Card a is a First Corners, so Second Corners/1 makes no lay with it.
   expect fools_ending(30, ["d", "x h", "d", "try 1 a1", "x h"])[1]

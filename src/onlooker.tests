@@ -37,43 +37,48 @@ pub fn Onlooker.watch(edit self, move: Move, before: View, was_rejected: Bool) {
 }
 
 pub fn Onlooker.need(self, card: Card, melds: [Meld]) -> Need {
-  var held = List<Card>()
-  for each, count in @seen { held.grow_by(count, each) }
-
-  can_lay = any_insertion([card], held, run => is_dance(run))
-  if can_lay or melds.any(meld => meld.owner == :computer and can_steal(meld.dance, card, held)) {
-    return :completes_play
-  }
-
+  if @smallest_play(card, melds) is not none { return :completes_play }
   if @collects.get(card.figure) == true { :collects_figure } else { :unknown }
 }
 
-fn can_steal(dance: Dance, card: Card, held: [Card]) -> Bool {
+// The fewest cards that make a play, when one is `card` and the others have been seen.
+pub fn Onlooker.smallest_play(self, card: Card, melds: [Meld]) -> Int? {
+  var choices: List<List<Card>> = [[first_copy(card)]]
+  for each, count in @seen {
+    choices = choices.flat_map(
+      chosen => List.filled_by(count + 1, copies => chosen + List.filled(copies, each))
+    )
+  }
+
+  for chosen in choices.sorted_by(each => each.size) {
+    if hops(chosen) % 4 != 0 { continue }
+    if any_insertion([], chosen, run => is_dance(run)) { return chosen.size }
+    if melds.any(meld => meld.owner == :computer and can_steal(meld.dance, chosen)) {
+      return chosen.size
+    }
+  }
+
+  none
+}
+
+fn can_steal(dance: Dance, chosen: [Card]) -> Bool {
   // As second copies, its cards can't be mistaken for those that are added.
   base = Dance.of(dance.cards.map(each => Card { ..each, copy_number: 2 })) catch _ {
     panic("it's the same dance")
   }
 
-  every_insertion(base.cards, [first_copy(card)], 1)[1..]
-    .any(run => any_insertion(run, held, woven => is_accepted(base, woven)))
+  base.bars() < 4
+    and any_insertion(base.cards, chosen, woven => is_dance(woven) and is_accepted(base, woven))
 }
 
-// Whether some way to insert any of the cards into a run is legal. It gives up on a run that the
-// cards can't bring to a whole bar.
-fn any_insertion(run: [Card], held: [Card], is_legal: fn([Card]) -> Bool) -> Bool {
-  if not can_fill_bar(hops(run), held) { return false }
-  next = held.first() else return is_legal(run)
-  if any_insertion(run, held[1..], is_legal) { return true }
+// Whether some way to insert all of the cards into a run is legal.
+fn any_insertion(run: [Card], chosen: [Card], is_legal: fn([Card]) -> Bool) -> Bool {
+  next = chosen.first() else return is_legal(run)
   for at in 0..=run.size {
-    if any_insertion(run[..at] + [next] + run[at..], held[1..], is_legal) { return true }
+    if any_insertion(run[..at] + [next] + run[at..], chosen[1..], is_legal) { return true }
   }
 
   false
-}
-
-fn can_fill_bar(so_far: Int, held: [Card]) -> Bool {
-  next = held.first() else return so_far % 4 == 0
-  can_fill_bar(so_far, held[1..]) or can_fill_bar(so_far + next.hops, held[1..])
 }
 
 fn first_copy(card: Card) -> Card { Card { ..card, copy_number: 1 } }

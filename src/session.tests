@@ -345,6 +345,10 @@ test "in whole games, no discard is needed more than a card that's kept" {
       for kept in view.hand {
         kept_need = onlooker.need(kept, view.melds)
         expect Int(need) <= Int(kept_need)
+        if onlooker.smallest_play(thrown, view.melds) is some(size) {
+          expect onlooker.smallest_play(kept, view.melds) is some(kept_size) and kept_size <= size
+        }
+
         expect session.computer.tells.need(kept.face(), view.melds) == kept_need
       }
 

@@ -36,7 +36,7 @@ spec fn may_throw(thrown: Need, kept: Need) -> Bool {
   match thrown {
     :unknown => true
     :collects_figure => kept != :unknown
-    :completes_play => kept == :completes_play
+    :completes_play(size) => kept is :completes_play(kept_size) and kept_size <= size
   }
 }
 
@@ -72,17 +72,16 @@ fn Computer.candidates(self, view: View) -> List<Candidate> {
 
 fn safest(candidates: [Candidate]) -> Candidate {
   claim candidates.has(result)
-  claim every other in candidates { Int(result.need) <= Int(other.need) }
+  claim every other in candidates { result.need.rank() <= other.need.rank() }
 
-  candidates.min_by(each => (Int(each.need), each.usefulness))
+  candidates.min_by(each => (each.need.rank(), each.usefulness))
     else panic("a turn ends when the hand is empty")
 }
 
-// Whether its discard gives up a better card so as to keep one that the human seems to need.
-pub fn Computer.is_withholding(self, view: View) -> Bool {
-  candidates = @candidates(view)
-  thrown = safest(candidates)
-  candidates.any(kept => kept.usefulness < thrown.usefulness)
+// Whether it gives up a better card than it had to, which it only does to keep one that the human
+// seems to need.
+pub fn is_withholding(thrown: Card, hand: [Card]) -> Bool {
+  hand.any(kept => usefulness(kept, hand) < usefulness(thrown, hand))
 }
 
 // A card is worth keeping for its hops, which score, and for each pair that it makes in the hand

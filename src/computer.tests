@@ -64,9 +64,11 @@ test "it plays whole games by the rules, and a higher level beats the one below"
 test "it withholds a card that the human seems to need, unless it has no other" {
   view = view_of("middles/1 half_hey/2")
   var rival = Computer(each(Level.all))
-  expect rival.choose(view) == :discard(card_of("middles/1")) and not rival.is_withholding(view)
+  expect rival.choose(view) == :discard(card_of("middles/1"))
+  expect not is_withholding(card_of("middles/1"), view.hand)
 
   rival.tells.note(:took(card_of("middles/3").face()))
-  expect rival.choose(view) == :discard(card_of("half_hey/2")) and rival.is_withholding(view)
+  expect rival.choose(view) == :discard(card_of("half_hey/2"))
+  expect is_withholding(card_of("half_hey/2"), view.hand)
   expect rival.choose(view_of("middles/1")) == :discard(card_of("middles/1"))
 }

@@ -37,12 +37,12 @@ pub fn Onlooker.watch(edit self, move: Move, before: View, was_rejected: Bool) {
 }
 
 pub fn Onlooker.need(self, card: Card, melds: [Meld]) -> Need {
-  if @smallest_play(card, melds) is not none { return :completes_play }
+  if @smallest_play(card, melds) is some(size) { return :completes_play(size) }
   if @collects.get(card.figure) == true { :collects_figure } else { :unknown }
 }
 
 // The fewest cards that make a play, when one is `card` and the others have been seen.
-pub fn Onlooker.smallest_play(self, card: Card, melds: [Meld]) -> Int? {
+fn Onlooker.smallest_play(self, card: Card, melds: [Meld]) -> Int? {
   var choices: List<List<Card>> = [[first_copy(card)]]
   for each, count in @seen {
     choices = choices.flat_map(
@@ -79,6 +79,12 @@ fn any_insertion(run: [Card], chosen: [Card], is_legal: fn([Card]) -> Bool) -> B
   }
 
   false
+}
+
+pub fn is_no_more_than(need: Need, other: Need) -> Bool {
+  most_first =
+    List.filled_by(9, size => Need.completes_play(size)) + [Need.collects_figure, Need.unknown]
+  most_first.find(need) is some(at) and most_first[..at + 1].has(other)
 }
 
 fn first_copy(card: Card) -> Card { Card { ..card, copy_number: 1 } }

@@ -3,7 +3,7 @@ part fair_play
 
 import ./cards { Card, Face, copies }
 import ./commands { Mistake }
-import ./computer { Computer, Level }
+import ./computer { Computer, Level, is_withholding }
 import ./dances { NotADance }
 import ./game { Game, Move, Refusal, View, spent }
 import ./help
@@ -171,7 +171,7 @@ fn Session.computer_move(edit self) -> List<Text> {
   @game.play(move) catch _ { panic("the computer only chooses legal moves") }
 
   var lines = narration.move(:computer, move, before, @view(), @rival())
-  if move is :discard(_) and @computer.is_withholding(view) {
+  if move is :discard(thrown) and is_withholding(thrown, view.hand) {
     lines.insert(0, "The {@rival()} eyes you, and holds a card back.")
   }
 

@@ -4,7 +4,7 @@ import ./clumsy
 import ./figures { Figure }
 import ./game { Meld }
 import ./helpers { is_accepted, run_of }
-import ./onlooker { Onlooker }
+import ./onlooker { Onlooker, is_no_more_than }
 
 // Types what the hint says, or discards if it has nothing to suggest.
 fn follow_hint(edit session: Session) -> List<Text> {
@@ -344,11 +344,7 @@ test "in whole games, no discard is needed more than a card that's kept" {
       need = onlooker.need(thrown, view.melds)
       for kept in view.hand {
         kept_need = onlooker.need(kept, view.melds)
-        expect Int(need) <= Int(kept_need)
-        if onlooker.smallest_play(thrown, view.melds) is some(size) {
-          expect onlooker.smallest_play(kept, view.melds) is some(kept_size) and kept_size <= size
-        }
-
+        expect is_no_more_than(need, kept_need)
         expect session.computer.tells.need(kept.face(), view.melds) == kept_need
       }
 

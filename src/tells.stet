@@ -2,11 +2,23 @@
 import ./cards { Face, less }
 import ./figures { Figure }
 import ./game { Meld }
-import ./search { Reach }
+import ./prospects
 import ./sightings { Sighting }
+import ./splices
 
-// From the safest discard to the most dangerous.
-pub type Need = unknown | collects_figure | completes_play
+pub type Need =
+  | unknown
+  | collects_figure
+  | completes_play(cards: Size)  // from the hand, in the smallest such play
+
+// This sorts from the safest discard to the most dangerous.
+pub fn Need.rank(self) -> (Int, Int) {
+  match self {
+    :unknown => (0, 0)
+    :collects_figure => (1, 0)
+    :completes_play(size) => (2, -size)
+  }
+}
 
 pub type Tells {
   // Cards that were seen in the human's hand. One is forgotten when any card like it leaves.
@@ -43,16 +55,13 @@ pub fn Tells.note(edit self, sighting: Sighting) {
 }
 
 pub fn Tells.need(self, face: Face, melds: [Meld]) -> Need {
-  claim result == :completes_play or (result == :collects_figure) == @collected.has(face.figure)
+  claim result is :completes_play(_) or (result == :collects_figure) == @collected.has(face.figure)
 
-  // Lays come first, since long splices are slow to search, and a large hand usually has a lay.
-  if @could_play(face, []) or @could_play(face, melds) { return :completes_play }
+  seen = @held.map(each => each.first_copy())
+  open = melds.filter(meld => meld.owner == :computer and not splices.is_finished(meld.dance))
+  if prospects.smallest_play(face.first_copy(), seen, open.map(meld => meld.dance)) is some(size) {
+    return :completes_play(size)
+  }
+
   if @collected.has(face.figure) { :collects_figure } else { :unknown }
-}
-
-// Whether a card makes a lay, or a splice into one of `melds`, with cards that were seen.
-fn Tells.could_play(self, face: Face, melds: [Meld]) -> Bool {
-  hand = (@held + [face]).map(each => each.first_copy())
-  plays = search.plays(hand, :human, melds, Reach { lay: hand.size, splice: hand.size })
-  plays.any(play => play.from_hand.has(face.first_copy()))
 }

@@ -7,7 +7,7 @@ test "picking up a card shows a need for its partner, and for its figure" {
   var tells = Tells()
   tells.note(:took(face_of("middles/1")))
   expect faces_of("middles/3 middles/2 half_hey/3").map(face => tells.need(face, []))
-    == [:completes_play, :collects_figure, :unknown]
+    == [:completes_play(2), :collects_figure, :unknown]
 
   tells.note(:discarded(face_of("middles/1")))
   expect tells == Tells()
@@ -31,7 +31,7 @@ test "a rejected splice shows what would mend it" {
     sightings.rejected(:splice(0, run_of("first_corners/2 cross_over/1 cross_over/3")), view)
   )
   expect tells.held == faces_of("first_corners/2")
-  expect tells.need(face_of("second_corners/2"), melds) == :completes_play
+  expect tells.need(face_of("second_corners/2"), melds) == :completes_play(2)
   expect tells.need(face_of("second_corners/2"), []) == :unknown
 }
 
@@ -63,7 +63,8 @@ test "a card can be needed for a splice into a dance that has one like it" {
   )
   var tells = Tells()
   tells.note(:showed(faces_of("circle_left/2")))
-  expect tells.need(face_of("circle_left/2"), [Meld { owner: :computer, dance }]) == :completes_play
+  expect tells.need(face_of("circle_left/2"), [Meld { owner: :computer, dance }])
+    == :completes_play(2)
 }
 
 // The cards that would make a run legal if they went somewhere in it. The run is a lay, or a splice
@@ -94,7 +95,7 @@ test "however many cards were shown, each card that would mend their meld is nee
     var tells = Tells()
     tells.note(:showed(faces(shown)))
     for face in Set.of(faces(menders(run, stolen))) {
-      expect tells.need(face, melds) == :completes_play
+      expect tells.need(face, melds) is :completes_play(size) and size <= shown_size + 1
       mended += 1
     }
 

@@ -118,6 +118,30 @@ test "a card for a pair is withheld before one for a longer play" with scenarios
   expect fools_ending(198, ["draw", "lay a b f", "x h"])[1] == "The Fool discards Circle Right/3."
 }
 
+test "the ending that was named for a lay is withheld, but not for a rehearsal" with scenarios {
+  expect transcript("--seed 23", "draw\nlay b c d e g\n").contains("Ending with Circle Right/1")
+  expect fools_ending(23, ["draw", "try b c d e g", "x h"]) == [
+    "The Fool dances them home in 1 bar: Circle Left/3, Circle Right/1",
+    "The Fool discards Circle Right/1.",
+  ]
+  expect fools_ending(23, ["draw", "lay b c d e g", "x h"])
+    == [holds_back, "The Fool discards Half Rounds/1."]
+}
+
+test "the ending that was named is withheld before a card for a smaller play" with scenarios {
+  // Half Hey/1 makes a play of six cards, and Circle Left/1 a splice of two.
+  expect transcript("--seed 242", "draw\nlay a b c e g\n").contains("Ending with Half Hey/1")
+  expect fools_ending(242, ["draw", "lay a b c e g", "x h"])[1]
+    == "The Fool discards Circle Left/1."
+}
+
+test "an ending lapses with the next rejected meld, or when a card of its own leaves"
+    with scenarios {
+  expect fools_ending(242, ["draw", "lay a b c e g", "lay a c", "x h"])[1]
+    == "The Fool discards Half Hey/1."
+  expect fools_ending(242, ["draw", "lay a b c e g", "x a"])[1] == "The Fool discards Half Hey/1."
+}
+
 test "a card that would mend a rejected splice is withheld" with scenarios {
   // Card a is a First Corners, so Second Corners/1 makes no lay with it.
   expect fools_ending(30, ["d", "x h", "d", "try 1 a1", "x h"])[1]

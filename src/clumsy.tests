@@ -20,16 +20,16 @@ pub fn next_line(view: View, edit rng: random.Rng) -> Text {
 }
 
 // A lay, or a splice into any dance on the table.
-pub fn any_meld(view: View, edit rng: random.Rng) -> Text {
-  letters = some_letters(view, edit rng)
+pub fn any_meld(view: View, edit rng: random.Rng, most: Size = 3) -> Text {
+  letters = some_letters(view, edit rng, most)
   if view.melds.is_empty() or rng.below(4) == 0 { return "lay {letters.join(" ")}" }
   splice_line(view, letters, edit rng)
 }
 
-fn some_letters(view: View, edit rng: random.Rng) -> List<Text> {
+fn some_letters(view: View, edit rng: random.Rng, most: Size = 3) -> List<Text> {
   var letters = List.filled_by(view.hand.size, at => "{show.letter(at)}")
   rng.shuffle(edit letters)
-  letters.truncate(1 + rng.below(3))
+  letters.truncate(1 + rng.below(most))
   letters
 }
 

@@ -8,21 +8,43 @@ import ./helpers { every_insertion, is_accepted }
 import ./tells { Need }
 
 // Every card in `seen` is a first copy.
-pub data Onlooker { seen: Map<Card, Int> = Map(), collects: Map<Figure, Bool> = Map() }
+pub data Onlooker {
+  seen: Map<Card, Int> = Map(),
+  collects: Map<Figure, Bool> = Map(),
+  advice: Advice? = none,
+}
 
-pub fn Onlooker.watch(edit self, move: Move, before: View, was_rejected: Bool) {
+// A rejected meld, with the table and the reply as they were then.
+pub data Advice { move: Move, put_in: List<Card>, melds: List<Meld>, reply: List<Text> }
+
+pub fn is_rejection(reply: [Text]) -> Bool { reply[0].starts_with("That's not a dance.") }
+
+pub fn Onlooker.watch(edit self, move: Move, before: View, reply: [Text]) {
+  was_rejected = is_rejection(reply)
+  from_hand = match move {
+    :draw | :pick_up => List<Card>()
+    :lay(run) | :splice(_, run) => run.filter(card => before.hand.has(card))
+    :discard(card) => [card]
+  }
+
+  put_in = from_hand.map(card => first_copy(card))
+  if was_rejected {
+    @advice = Advice { move, put_in, melds: before.melds, reply }
+  } else if @advice is some(advice) and put_in.any(card => advice.put_in.has(card)) {
+    @advice = none
+  }
+
   match move {
     :draw => if before.top_discard is some(top) { @collects[top.figure] = false }
     :pick_up => if before.top_discard is some(top) {
       @seen.increment(first_copy(top))
       @collects[top.figure] = true
     }
-    :lay(run) | :splice(_, run) => {
-      shown = run.filter(card => before.hand.has(card)).map(card => first_copy(card))
-      for card in shown {
+    :lay(_) | :splice(_, _) => {
+      for card in put_in {
         edit count = @seen.get_or_insert(card, 0)
         count = if was_rejected {
-          max(count, shown.count(other => other == card))
+          max(count, put_in.count(other => other == card))
         } else {
           max(count - 1, 0)
         }
@@ -34,6 +56,13 @@ pub fn Onlooker.watch(edit self, move: Move, before: View, was_rejected: Bool) {
       @collects[card.figure] = false
     }
   }
+}
+
+// This goes by what was printed, so it knows nothing of how an ending is found.
+pub fn Onlooker.was_told_to_find(self, card: Card, melds: [Meld]) -> Bool {
+  advice = @advice else return false
+  if advice.move is :splice(at, _) and melds[at] != advice.melds[at] { return false }
+  advice.reply.any(said => said.starts_with("Ending with {card.title()} "))
 }
 
 pub fn Onlooker.need(self, card: Card, melds: [Meld]) -> Need {

@@ -4,7 +4,7 @@ import ./clumsy
 import ./figures { Figure }
 import ./game { Meld }
 import ./helpers { is_accepted, run_of }
-import ./onlooker { Onlooker, is_no_more_than }
+import ./onlooker { Onlooker, is_no_more_than, is_rejection }
 
 // Types what the hint says, or discards if it has nothing to suggest.
 fn follow_hint(edit session: Session) -> List<Text> {
@@ -329,11 +329,11 @@ test "in whole games, no discard is needed more than a card that's kept" {
       var replay = copy session.game
       line = clumsy.next_line(before, edit rng)
       reply = session.respond(line)
-      was_rejected = reply[0].starts_with("That's not a dance.")
+      was_rejected = is_rejection(reply)
       if session.game == replay and not was_rejected { continue }
 
       :move(move) = commands.parse(line, before) else panic("it was a move")
-      onlooker.watch(move, before, was_rejected)
+      onlooker.watch(move, before, reply)
       if was_rejected { continue }
 
       replay.play(move)
@@ -360,4 +360,48 @@ test "in whole games, no discard is needed more than a card that's kept" {
   }
 
   expect withheld >= 5
+}
+
+// Often a lay or splice of any length that's one card short, which the clumsy player seldom makes.
+fn near_miss_or_clumsy(session: Session, edit rng: random.Rng) -> Text {
+  view = session.view()
+  if view.phase == :playing and rng.below(3) == 0 {
+    var trial = copy session
+    for _ in 0..20 {
+      line = clumsy.any_meld(view, edit rng, most: 7)
+      if trial.respond(as_rehearsal(line)).any(said => said.starts_with("Ending")) { return line }
+    }
+  }
+
+  clumsy.next_line(view, edit rng)
+}
+
+test "in whole games, the ending that was named is kept before any other card, until it lapses" {
+  set_time_limit(120s)
+  every_face = cards.deck().filter(card => card.copy_number == 1)
+  var lays = 0, steals = 0
+  for seed in 0..15 {
+    var session = Session(seed, :fool), onlooker = Onlooker {}, rng = random.new(seed)
+    while not session.is_over() {
+      before = session.view()
+      line = near_miss_or_clumsy(session, edit rng)
+      reply = session.respond(line)
+      if session.view() == before and not is_rejection(reply) { continue }
+
+      :move(move) = commands.parse(line, before) else panic("it was a move")
+      onlooker.watch(move, before, reply)
+      view = View { ..session.game.view(:computer), phase: :playing }
+      ending = every_face.first_where(card => onlooker.was_told_to_find(card, view.melds))
+
+      // The computer seldom holds the ending, so it's handed it, with each other card in turn.
+      named = ending else continue
+      for other in every_face.filter(card => card != named) {
+        expect session.computer.choose(View { ..view, hand: [named, other] }) != :discard(named)
+      }
+
+      if onlooker.advice?.move is some(:lay(_)) { lays += 1 } else { steals += 1 }
+    }
+  }
+
+  expect lays >= 20 and steals >= 20
 }

@@ -1,8 +1,8 @@
 // Tells the player what has happened, and what they can do next. `rival` is the computer's name.
-import ./cards { Card, deck }
-import ./dances { Dance, NotADance }
+import ./cards { Card }
+import ./dances { NotADance }
+import ./endings
 import ./game { Meld, Move, Player, Refusal, View }
-import ./search
 import ./show
 import ./splices { BadSplice }
 
@@ -71,14 +71,12 @@ pub fn rejection(made: Move, run: [Card], view: View, rival: Str) -> List<Text> 
     }
 }
 
-pub fn lay_rehearsal(run: [Card]) -> List<Text> { show.rehearsal(run, search.finisher(run)) }
+pub fn lay_rehearsal(run: [Card]) -> List<Text> { show.rehearsal(run, endings.of_lay(run)) }
 
 pub fn splice_rehearsal(meld: Meld, woven: [Card]) -> List<Text> {
   if meld.owner == :human { return show.rehearsal(woven) + [refusal(:own_dance)] }
 
-  // Coming home isn't enough for a splice, so an ending is only suggested if it would steal.
-  ending =
-    deck().first_where(card => not woven.has(card) and can_splice(meld.dance, woven + [card]))
+  ending = if splices.is_finished(meld.dance) { none } else { endings.of_splice(meld.dance, woven) }
   var lines = show.rehearsal(woven, ending)
   _ = splices.splice(meld.dance, woven) catch e {
     match e {
@@ -88,11 +86,6 @@ pub fn splice_rehearsal(meld: Meld, woven: [Card]) -> List<Text> {
   }
 
   lines
-}
-
-fn can_splice(dance: Dance, woven: [Card]) -> Bool {
-  _ = splices.splice(dance, woven) catch _ { return false }
-  true
 }
 
 pub table refusal(reason: Refusal) -> Str {

@@ -1,5 +1,5 @@
 // Draws cards, runs and the table as lines of text.
-import ./cards { Card }
+import ./cards { Card, Face }
 import ./dances { hops_per_bar }
 import ./figures { Formation, home }
 import ./game { Meld, View }
@@ -96,15 +96,15 @@ pub fn score(view: View, rival: Str) -> Text {
 }
 
 // Performs a run a figure at a time, says how it ends, and suggests `ending` as one more card.
-pub fn rehearsal(run: [Card], ending: Card? = none) -> List<Text> {
+pub fn rehearsal(run: [Card], ending: Face? = none) -> List<Text> {
   var panels: List<Panel> = [standing("From home", home)]
   for at, card in run {
     panels.push(standing("> {card.title()}", dances.perform(run[..at + 1])))
   }
 
   var lines = side_by_side(panels) + strays(run) + [timing(dances.hops(run))]
-  if ending is some(card) {
-    lines.push("Ending with {card.title()} would bring them home on the bar.")
+  if ending is some(last) {
+    lines.push("Ending with {last.first_copy().title()} would bring them home on the bar.")
   }
 
   lines

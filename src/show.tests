@@ -1,6 +1,6 @@
 import ./dances { Dance }
+import ./endings
 import ./helpers { run_of }
-import ./search
 
 test "a hand shows who each card moves" {
   expect hand(run_of("first_corners/1 circle_left/3")) == [
@@ -13,7 +13,7 @@ test "a hand shows who each card moves" {
 
 test "a rehearsal shows each step, and who ends up in the wrong place" {
   run = run_of("half_rounds/1 first_corners/1 middles/3")
-  expect rehearsal(run, search.finisher(run)) == [
+  expect rehearsal(run, endings.of_lay(run)) == [
     "  From home           > Half Rounds/1     > First Corners/1   > Middles/3",
     "    1 3 5               6 4 2               1 4 2               1 3 2",
     "    2 4 6               5 3 1               5 3 6               5 4 6",

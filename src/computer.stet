@@ -36,7 +36,9 @@ spec fn may_throw(thrown: Need, kept: Need) -> Bool {
   match thrown {
     :unknown => true
     :collects_figure => kept != :unknown
-    :completes_play(size) => kept is :completes_play(kept_size) and kept_size <= size
+    :completes_play(size) =>
+      kept == :named_ending or (kept is :completes_play(kept_size) and kept_size <= size)
+    :named_ending => kept == :named_ending
   }
 }
 

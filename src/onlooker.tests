@@ -66,6 +66,7 @@ pub fn Onlooker.was_told_to_find(self, card: Card, melds: [Meld]) -> Bool {
 }
 
 pub fn Onlooker.need(self, card: Card, melds: [Meld]) -> Need {
+  if @was_told_to_find(card, melds) { return :named_ending }
   if @smallest_play(card, melds) is some(size) { return :completes_play(size) }
   if @collects.get(card.figure) == true { :collects_figure } else { :unknown }
 }
@@ -111,8 +112,9 @@ fn any_insertion(run: [Card], chosen: [Card], is_legal: fn([Card]) -> Bool) -> B
 }
 
 pub fn is_no_more_than(need: Need, other: Need) -> Bool {
-  most_first =
-    List.filled_by(9, size => Need.completes_play(size)) + [Need.collects_figure, Need.unknown]
+  most_first = [Need.named_ending]
+    + List.filled_by(9, size => Need.completes_play(size))
+    + [Need.collects_figure, Need.unknown]
   most_first.find(need) is some(at) and most_first[..at + 1].has(other)
 }
 

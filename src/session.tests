@@ -392,6 +392,7 @@ test "in whole games, the ending that was named is kept before any other card, u
       onlooker.watch(move, before, reply)
       view = View { ..session.game.view(:computer), phase: :playing }
       ending = every_face.first_where(card => onlooker.was_told_to_find(card, view.melds))
+      expect session.computer.tells.ending?.face == ending?.face()
 
       // The computer seldom holds the ending, so it's handed it, with each other card in turn.
       named = ending else continue

@@ -1,14 +1,22 @@
 // The human's moves as they look from across the table.
 import ./cards { Face, faces, less }
+import ./endings
 import ./game { Move, View }
 
 // This holds Faces and never a Card, so that it can't tell look-alikes apart.
 pub type Sighting =
   | drew(passed_over: Face?)
   | took(Face)
-  | played(List<Face>)
-  | showed(List<Face>)  // in a meld that was rejected
+  | played(List<Face>, stolen: Size?)
+  | showed(List<Face>, Ending?)  // in a meld that was rejected
   | discarded(Face)
+
+// The card that the game named to end a rejected meld.
+pub data Ending {
+  face: Face,
+  put_in: List<Face>,  // the meld's cards from the hand
+  dance: Size?,        // that it was to be spliced into
+}
 
 // `before` is the onlooker's view from before the move.
 pub fn accepted(move: Move, before: View) -> Sighting {
@@ -16,12 +24,28 @@ pub fn accepted(move: Move, before: View) -> Sighting {
   match move {
     :draw => :drew(top)
     :pick_up => :took(top else panic("a card was picked up"))
-    :lay(_) | :splice(_, _) => :played(from_hand(move, before))
+    :lay(_) | :splice(_, _) => :played(from_hand(move, before), target(move))
     :discard(card) => :discarded(card.face())
   }
 }
 
-pub fn rejected(move: Move, before: View) -> Sighting { :showed(from_hand(move, before)) }
+pub fn rejected(move: Move, before: View) -> Sighting {
+  put_in = from_hand(move, before)
+  face = named_ending(move, before) else return :showed(put_in, none)
+  :showed(put_in, Ending { face, put_in, dance: target(move) })
+}
+
+fn named_ending(move: Move, before: View) -> Face? {
+  match move {
+    :lay(run) => endings.of_lay(run)
+    :splice(at, woven) => endings.of_splice(before.melds[at].dance, woven)
+    :draw | :pick_up | :discard(_) => none
+  }
+}
+
+fn target(move: Move) -> Size? {
+  if move is :splice(at, _) { at } else { none }
+}
 
 fn from_hand(move: Move, before: View) -> List<Face> {
   match move {

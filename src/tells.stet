@@ -3,13 +3,14 @@ import ./cards { Face, less }
 import ./figures { Figure }
 import ./game { Meld }
 import ./prospects
-import ./sightings { Sighting }
+import ./sightings { Ending, Sighting }
 import ./splices
 
 pub type Need =
   | unknown
   | collects_figure
   | completes_play(cards: Size)  // from the hand, in the smallest such play
+  | named_ending
 
 // This sorts from the safest discard to the most dangerous.
 pub fn Need.rank(self) -> (Int, Int) {
@@ -17,6 +18,7 @@ pub fn Need.rank(self) -> (Int, Int) {
     :unknown => (0, 0)
     :collects_figure => (1, 0)
     :completes_play(size) => (2, -size)
+    :named_ending => (3, 0)
   }
 }
 
@@ -25,9 +27,11 @@ pub type Tells {
   pub readonly held: List<Face>,
   // Figures that they picked up, and haven't since discarded or passed over.
   collected: Set<Figure>,
+  // The ending that was named for their latest rejected meld, while that meld could still be made.
+  pub readonly ending: Ending?,
 }
 
-pub fn Tells.new() -> Tells { Tells { held: [], collected: Set() } }
+pub fn Tells.new() -> Tells { Tells { held: [], collected: Set(), ending: none } }
 
 pub fn Tells.note(edit self, sighting: Sighting) {
   claim every figure: Figure {
@@ -44,18 +48,37 @@ pub fn Tells.note(edit self, sighting: Sighting) {
       @held.push(face)
       @collected.add(face.figure)
     }
-    :played(gone) => @held = less(@held, gone)
-    // A card that looks like one that was seen before may be that same card.
-    :showed(shown) => @held.append(less(shown, @held))
+    :played(gone, stolen) => {
+      @forget(gone)
+
+      // The dance was the computer's, so it can't change until the human steals it.
+      if stolen is not none and @ending is some(ending) and ending.dance == stolen {
+        @ending = none
+      }
+    }
+    :showed(shown, ending) => {
+      // A card that looks like one that was seen before may be that same card.
+      @held.append(less(shown, @held))
+      @ending = ending
+    }
     :discarded(face) => {
-      @held = less(@held, [face])
+      @forget([face])
       _ = @collected.swap_remove(face.figure)
     }
   }
 }
 
+fn Tells.forget(edit self, gone: [Face]) {
+  @held = less(@held, gone)
+  if @ending is some(ending) and gone.any(face => ending.put_in.has(face)) { @ending = none }
+}
+
 pub fn Tells.need(self, face: Face, melds: [Meld]) -> Need {
-  claim result is :completes_play(_) or (result == :collects_figure) == @collected.has(face.figure)
+  claim (result == :named_ending) == (@ending is some(ending) and ending.face == face)
+  claim result is :named_ending | :completes_play(_)
+    or (result == :collects_figure) == @collected.has(face.figure)
+
+  if @ending?.face == face { return :named_ending }
 
   seen = @held.map(each => each.first_copy())
   open = melds.filter(meld => meld.owner == :computer and not splices.is_finished(meld.dance))

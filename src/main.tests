@@ -80,6 +80,43 @@ test "a rejected splice only suggests an ending that would steal the dance" with
   expect reply_to_splice("b0").last() == "It takes 7 hops, and stops 1 short of a whole bar."
 }
 
+test "a dance of only Half Rounds is shown as safe, with no gaps" with scenarios {
+  lines = transcript("--seed 6", "draw\nx h\n").lines()
+  expect lines.has("  1 Fool 1 bar   (0) Second Corners/3 (1) Second Corners/1 (2)")
+  expect lines.has("  2 Fool 1 bar   Half Rounds/1, Half Rounds/3 (safe)")
+}
+
+const cant_be_stolen = "A dance of only Half Rounds can't be stolen."
+
+// The reply to the last line typed, after one turn each. With seeds 32 and 39, the Fool's first
+// dance is then a pair of Half Rounds.
+fn reply_on_second_turn(seed: Int, typed: [Str]) -> List<Text> {
+  earlier = "draw\nx h\n" + typed[..typed.size - 1].map(line => "{line}\n").join("")
+  start = transcript("--seed {seed}", earlier).lines().size - 1
+  printed = transcript("--seed {seed}", earlier + typed[typed.size - 1])
+  lines = printed.lines()
+  lines[start..lines.size - 1].map(line => "{line}")
+}
+
+test "a splice or rehearsal into a safe dance says that it can't be stolen" with scenarios {
+  typed: List<Str> = each(["draw", "splice 1 d0 e1"], ["draw", "try 1 d0 e1"], ["try 1 d0 e1"])
+  expect reply_on_second_turn(32, typed).last_items(3)
+    == ["All six are home.", "It takes 9 hops, and stops 3 short of a whole bar.", cant_be_stolen]
+}
+
+test "so does one whose cards are a dance by themselves" with scenarios {
+  own_dance = "Those cards are a dance by themselves, so they can't steal. You can lay them."
+  expect reply_on_second_turn(39, ["draw", "splice 1 a0 b1"]) == [own_dance, cant_be_stolen]
+  expect reply_on_second_turn(39, ["draw", "try 1 a0 b1"]).last_items(2)
+    == [own_dance, cant_be_stolen]
+}
+
+test "a slip beside a safe dance only gets its own reply" with scenarios {
+  expect reply_on_second_turn(32, ["splice 1 d0 e1"]) == ["First draw, or take the discard."]
+  expect reply_on_second_turn(32, ["draw", each("splice 1 d0 d1", "try 1 d0 d1")])
+    == ["A card can only be danced once."]
+}
+
 const holds_back = "The Fool eyes you, and holds a card back."
 
 // The last two things that the Fool does.

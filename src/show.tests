@@ -1,6 +1,10 @@
-import ./dances { Dance }
+import random
+import ./cards { deck }
+import ./dances { Dance, is_dance }
 import ./endings
-import ./helpers { run_of }
+import ./figures { Figure }
+import ./helpers { is_accepted, run_of }
+import ./search { Reach }
 
 test "a hand shows who each card moves" {
   expect hand(run_of("first_corners/1 circle_left/3")) == [
@@ -47,4 +51,39 @@ test "the table numbers the gaps of the dances that you could steal" {
     "                 Half Rounds/3 (4)",
     "  3 Fool 4 bars  finished",
   ]
+}
+
+// Tries many hands from the rest of the deck, and asks the rules about each splice that's found.
+fn finds_steal(meld: Meld, edit rng: random.Rng) -> Bool {
+  var others = deck().filter(card => not meld.dance.cards.has(card))
+  for _ in 0..100 {
+    rng.shuffle(edit others)
+    for play in search.plays(others[..5], :human, [meld], Reach { lay: 0, splice: 4 }) {
+      if play.move is :splice(_, woven) and is_accepted(meld.dance, woven) { return true }
+    }
+  }
+
+  false
+}
+
+test "a dance's gaps are numbered just when some cards could steal it" {
+  set_time_limit(120s)
+
+  // Dances of few figures are the hardest to steal, so each figure and pair of them gets a turn.
+  first = each(Figure.all)
+  var rng = random.new(1), tried = 0
+  for second in Figure.all {
+    var pool = deck().filter(card => card.figure == first or card.figure == second)
+    for round in 0..300 {
+      rng.shuffle(edit pool)
+      run = pool[..2 + round % 7]
+      if not is_dance(run) { continue }
+
+      meld = Meld { owner: :computer, dance: Dance.of(run) }
+      expect melds([meld], "Fool")[1].contains("(0)") == finds_steal(meld, edit rng)
+      tried += 1
+    }
+  }
+
+  expect tried >= 20
 }

@@ -39,6 +39,7 @@ const how_to_play = """
   A Cross Over turns first corners into second corners, so this steals a pair:
     [First Corners/2], Cross Over/1, [Second Corners/2], Cross Over/3
   A dance of four bars or more is finished, and can't be stolen.
+  A dance of only Half Rounds can't be stolen. It's marked (safe).
 
   Your rival watches what you take, and any meld that's rejected, and holds back
   the discards that you seem to need. It doesn't see what you try.

@@ -7,6 +7,12 @@ import ./splices
 // "middles/1''".
 pub fn run_of(names: Str) -> List<Card> { names.words().map(name => card_of(name)) }
 
+// Four bars of Half Rounds.
+pub const finished_rounds = """
+  half_rounds/1 half_rounds/1' half_rounds/1'' half_rounds/2 half_rounds/2'
+  half_rounds/3 half_rounds/3' half_rounds/3''
+  """
+
 pub fn card_of(name: Str) -> Card {
   for card in deck() {
     if name == "{card.figure.name}/{card.hops}{"'".repeat(card.copy_number - 1)}" { return card }

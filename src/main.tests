@@ -111,6 +111,10 @@ test "so does one whose cards are a dance by themselves" with scenarios {
     == [own_dance, cant_be_stolen]
 }
 
+test "the rules say it too" with scenarios {
+  expect transcript("--seed 1", "rules\n").contains(cant_be_stolen)
+}
+
 test "a slip beside a safe dance only gets its own reply" with scenarios {
   expect reply_on_second_turn(32, ["splice 1 d0 e1"]) == ["First draw, or take the discard."]
   expect reply_on_second_turn(32, ["draw", each("splice 1 d0 d1", "try 1 d0 d1")])

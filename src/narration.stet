@@ -1,6 +1,6 @@
 // Tells the player what has happened, and what they can do next. `rival` is the computer's name.
 import ./cards { Card }
-import ./dances { NotADance }
+import ./dances { Dance, NotADance }
 import ./endings
 import ./game { Meld, Move, Player, Refusal, View }
 import ./show
@@ -85,7 +85,16 @@ pub fn splice_rehearsal(meld: Meld, woven: [Card]) -> List<Text> {
     }
   }
 
-  lines
+  lines + safety_note(meld.dance)
+}
+
+// The reply to a splice into one of the rival's dances, which broke a rule of splicing.
+pub fn refused_splice(problem: BadSplice, dance: Dance) -> List<Text> {
+  ["{bad_splice(problem)}"] + safety_note(dance)
+}
+
+fn safety_note(dance: Dance) -> List<Text> {
+  if splices.is_safe(dance) { ["A dance of only Half Rounds can't be stolen."] } else { [] }
 }
 
 pub table refusal(reason: Refusal) -> Str {

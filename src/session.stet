@@ -54,7 +54,6 @@ pub fn Session.respond(edit self, line: Str) -> List<Text> {
     match e {
       Mistake(mistake) => [mistake.message]
       Refusal(refusal) => [narration.refusal(refusal)]
-      BadSplice(problem) => [narration.bad_splice(problem)]
     }
   }
 }
@@ -106,8 +105,15 @@ fn Session.human_move(edit self, move: Move) -> List<Text> {
   }
 
   before = @view()
-  @play_watched(move) catch NotADance(rejected) {
-    return narration.rejection(move, rejected.run, before, @rival())
+  @play_watched(move) catch e {
+    match e {
+      NotADance(rejected) => return narration.rejection(move, rejected.run, before, @rival())
+      BadSplice(problem) => {
+        :splice(at, _) = move else panic("it was a splice")
+        return narration.refused_splice(problem, before.melds[at].dance)
+      }
+      Refusal(refusal) => fail refusal
+    }
   }
 
   var lines = narration.move(:human, move, before, @view(), @rival())

@@ -3,7 +3,7 @@ import ./cards { Card, faces }
 import ./clumsy
 import ./figures { Figure }
 import ./game { Meld }
-import ./helpers { is_accepted, run_of }
+import ./helpers { finished_rounds, is_accepted, run_of }
 import ./onlooker { Onlooker, is_no_more_than, is_rejection }
 
 // Types what the hint says, or discards if it has nothing to suggest.
@@ -101,6 +101,21 @@ test "rehearsing a splice warns if its cards are a dance of their own" {
   woven = dance.cards + run_of("middles/1 middles/3")
   lines = narration.splice_rehearsal(Meld { owner: :computer, dance }, woven)
   expect lines[lines.size - 1] == narration.bad_splice(:dance_of_its_own)
+}
+
+test "only the rival's unfinished dance of Half Rounds gets the line on why it can't be stolen" {
+  (owner, names, last_line) = each(
+    (
+      game.Player.computer,
+      "half_rounds/1 half_rounds/3",
+      "A dance of only Half Rounds can't be stolen.",
+    ),
+    (game.Player.human, "half_rounds/1 half_rounds/3", "That dance is yours already."),
+    (game.Player.computer, finished_rounds, "That dance is finished, and can't be stolen."),
+  )
+  dance = dances.Dance.of(run_of(names))
+  woven = dance.cards + run_of("middles/1")
+  expect narration.splice_rehearsal(Meld { owner, dance }, woven).last() == last_line
 }
 
 test "rehearsing a splice warns if the dance is your own" {
@@ -251,7 +266,12 @@ test "in whole games, a rehearsal foretells what the real meld would do" {
           outcomes.add("accepted")
         } else {
           is_rejected = reply[0].starts_with("That's not a dance.")
-          expect if is_rejected { rehearsed == reply[1..] } else { rehearsed.last() == reply[0] }
+          expect if is_rejected {
+            rehearsed == reply[1..]
+          } else {
+            rehearsed.last_items(reply.size) == reply
+          }
+
           outcomes.add(reply[0])
         }
       }

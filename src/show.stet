@@ -87,6 +87,7 @@ fn meld_pieces(meld: Meld) -> List<Text> {
   if splices.is_finished(meld.dance) { return ["finished"] }
 
   run = meld.dance.cards
+  if splices.is_safe(meld.dance) { return titles(run) + ["(safe)"] }
   if meld.owner == :human { return titles(run) }
   ["(0)"] + List.filled_by(run.size, at => "{run[at].title()} ({at + 1})")
 }

@@ -3,7 +3,7 @@ import ./cards { deck }
 import ./dances { Dance, is_dance }
 import ./endings
 import ./figures { Figure }
-import ./helpers { is_accepted, run_of }
+import ./helpers { finished_rounds, is_accepted, run_of }
 import ./search { Reach }
 
 test "a hand shows who each card moves" {
@@ -49,6 +49,22 @@ test "the table numbers the gaps of the dances that you could steal" {
     "  1 You  1 bar   Half Hey/1, Half Hey/3",
     "  2 Fool 3 bars  (0) First Corners/3 (1) Second Corners/3 (2) Middles/3 (3)",
     "                 Half Rounds/3 (4)",
+    "  3 Fool 4 bars  finished",
+  ]
+}
+
+test "an unfinished dance of only Half Rounds is safe, whoever owns it" {
+  rounds = run_of(finished_rounds)
+  laid = [
+    Meld { owner: :human, dance: Dance.of(rounds[3..5]) },
+    Meld { owner: :computer, dance: Dance.of(rounds[2..6]) },
+    Meld { owner: :computer, dance: Dance.of(rounds) },
+  ]
+  expect melds(laid, "Fool") == [
+    "Dances:",
+    "  1 You  1 bar   Half Rounds/2, Half Rounds/2 (safe)",
+    "  2 Fool 2 bars  Half Rounds/1, Half Rounds/2, Half Rounds/2, Half Rounds/3",
+    "                 (safe)",
     "  3 Fool 4 bars  finished",
   ]
 }

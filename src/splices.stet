@@ -9,6 +9,12 @@ pub type BadSplice = finished | figures_changed | nothing_added | dance_of_its_o
 
 pub fn is_finished(dance: Dance) -> Bool { dance.bars() >= finished_bars }
 
+// An unfinished dance that no cards can steal. It makes no difference whether Half Rounds comes
+// before or after another figure, so any cards that kept such a dance would be one by themselves.
+pub fn is_safe(dance: Dance) -> Bool {
+  not is_finished(dance) and dance.cards.all(card => card.figure == :half_rounds)
+}
+
 // The cards that `woven` adds to a dance, in the order that they're performed.
 pub fn added(dance: Dance, woven: [Card]) -> List<Card> {
   woven.filter(card => not dance.cards.has(card))

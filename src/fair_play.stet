@@ -4,7 +4,8 @@ part of session
 
 // Makes a move in each of two games. Their hands, stocks and copy numbers may differ in any way,
 // but if the tables, the moves and their outcomes look alike, the computer is left the same in
-// both.
+// both. For a rejected splice, the cards from the hand have to look alike too, in order, since the
+// ending that's named depends on which gaps they went into.
 pub fn remembers_only_what_shows(
   edit first: Session,
   edit second: Session,
@@ -24,9 +25,14 @@ pub fn remembers_only_what_shows(
     second.game.view(:computer),
   )
 
+  spec same_gaps = spend_alike(first_move, first.game.melds, second_move, second.game.melds)
   first_outcome = first.outcome(first_move)
   second_outcome = second.outcome(second_move)
-  proof_only(first_outcome != second_outcome or identical(first.computer, second.computer))
+  proof_only(
+    first_outcome != second_outcome
+      or (first_outcome == :rejected and first_move is :splice(_, _) and not same_gaps)
+      or identical(first.computer, second.computer)
+  )
 }
 
 proof fn same_sightings(move: Move, view: View, other_move: Move, other_view: View) {
@@ -36,7 +42,9 @@ proof fn same_sightings(move: Move, view: View, other_move: Move, other_view: Vi
     seen == other
   }
 
-  claim if sightings.rejected(move, view) returns seen
+  claim if (move is not :splice(_, _)
+        or spend_alike(move, view.melds, other_move, other_view.melds))
+      and sightings.rejected(move, view) returns seen
       and sightings.rejected(other_move, other_view) returns other {
     seen == other
   }
@@ -69,6 +77,10 @@ spec fn tables_look_alike(a: View, b: View) -> Bool {
   tops_look_alike and a.melds.size == b.melds.size and every at in 0..a.melds.size {
     runs_look_alike(a.melds[at].dance.cards, b.melds[at].dance.cards)
   }
+}
+
+spec fn spend_alike(a: Move, a_melds: [Meld], b: Move, b_melds: [Meld]) -> Bool {
+  runs_look_alike(spent(a, a_melds), spent(b, b_melds))
 }
 
 spec fn moves_look_alike(a: Move, b: Move) -> Bool {

@@ -5,7 +5,7 @@ import ./cards { Card, Face, copies }
 import ./commands { Mistake }
 import ./computer { Computer, Level, is_withholding }
 import ./dances { NotADance }
-import ./game { Game, Move, Refusal, View, spent }
+import ./game { Game, Meld, Move, Refusal, View, spent }
 import ./help
 import ./hints
 import ./narration

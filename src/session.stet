@@ -5,12 +5,13 @@ import ./cards { Card, Face, copies }
 import ./commands { Mistake }
 import ./computer { Computer, Level, is_withholding }
 import ./dances { NotADance }
+import ./endings
 import ./game { Game, Meld, Move, Refusal, View, spent }
 import ./help
 import ./hints
 import ./narration
 import ./show
-import ./sightings
+import ./sightings { Ending }
 import ./splices { BadSplice }
 import ./tells { Tells }
 
@@ -154,6 +155,26 @@ fn Session.play_watched(edit self, move: Move) {
     }
   }
 
+  // It remembers the ending of the latest rejected meld, with what that ending depends on.
+  claim if fails NotADance { .. } and move is :lay(run) {
+    @computer.tells.ending?.face == endings.of_lay(run)
+  }
+
+  claim if fails NotADance { .. } and move is :splice(at, woven) {
+    @computer.tells.ending?.face == endings.of_splice(@game.melds[at].dance, woven)
+  }
+
+  claim if fails NotADance { .. } and @computer.tells.ending is some(ending) {
+    belongs_to(ending, move, @game.melds)
+  }
+
+  // An accepted move only makes it forget the ending if it undoes that meld.
+  claim if succeeds {
+    had = old @computer.tells.ending
+    is_undone = had is some(ending) and undoes(move, old @game.melds, ending)
+    @computer.tells.ending == if is_undone { none } else { had }
+  }
+
   // A move that's refused for any other reason was never shown.
   claim if fails and not (fails NotADance { .. }) { identical(@computer, old @computer) }
 
@@ -164,6 +185,18 @@ fn Session.play_watched(edit self, move: Move) {
   }
 
   @computer.tells.note(sightings.accepted(move, before))
+}
+
+spec fn belongs_to(ending: Ending, move: Move, melds: [Meld]) -> Bool {
+  every face: Face {
+    ending.put_in.count_of(face) == copies(spent(move, melds), face)
+  } and if move is :splice(at, _) { ending.dance == at } else { ending.dance is none }
+}
+
+spec fn undoes(move: Move, melds: [Meld], ending: Ending) -> Bool {
+  (move is :splice(at, _) and ending.dance == at) or any face: Face {
+    ending.put_in.count_of(face) > 0 and copies(spent(move, melds), face) > 0
+  }
 }
 
 fn Session.computer_move(edit self) -> List<Text> {

@@ -1,7 +1,8 @@
 // The human's moves as they look from across the table.
-import ./cards { Face, faces, less }
+import ./cards { Face, copies, faces, less }
 import ./endings
-import ./game { Move, View }
+import ./game { Move, View, spent }
+import ./splices { is_woven_into }
 
 // This holds Faces and never a Card, so that it can't tell look-alikes apart.
 pub type Sighting =
@@ -48,6 +49,12 @@ fn target(move: Move) -> Size? {
 }
 
 fn from_hand(move: Move, before: View) -> List<Face> {
+  claim if move is not :splice(at, woven) or is_woven_into(before.melds[at].dance, woven) {
+    every face: Face {
+      result.count_of(face) == copies(spent(move, before.melds), face)
+    }
+  }
+
   match move {
     :draw | :pick_up => []
     :lay(run) => faces(run)

@@ -32,7 +32,12 @@ You hold that card, so `lay c f e` scores a bar.
 
 Your rival's dances are shown with their gaps numbered, and a splice names the dance, then each
 card with its gap. The cards that you add can't be a dance by themselves. A dance of four bars or
-more is finished, and can't be stolen.
+more is finished, and can't be stolen. Nor can one of only Half Rounds, which is marked `(safe)` and
+has no gaps.
+
+The computer holds back what you seem to need: first the ending that was named for your latest
+rejected meld, then cards that make a play with those it has seen, smallest play first, and then
+figures that you collect.
 
 ## What's proved
 The proofs start from a command that has been read, and stop short of what's printed. They don't
@@ -45,6 +50,7 @@ rule out a panic.
   run. The dancers found out of place in a run are exactly those who are, with where each ended up.
 - A splice is accepted exactly when it follows the rules above and keeps the old figures in order.
   It gives that dance to its player, and no other move changes a dance that's been laid.
+- No splice is accepted into a dance of only Half Rounds.
 
 **Cards and turns**
 - Every card is in exactly one hand, pile or dance, from the deal of seven each to the end.
@@ -64,11 +70,16 @@ rule out a panic.
   on the cards in your hand or the stock. You can never move on its turn.
 - It only remembers what could be seen across the table. If two moves look alike, on tables that
   look alike, and are both accepted, both rejected or both refused, it learns the same from each.
+  For rejected splices, the cards from your hand have to look alike too, in the same order.
 - It remembers the cards that you take or show in a rejected meld, until cards like them leave your
   hand, and you really hold all that it remembers. It learns nothing from a rehearsal or a hint.
-- It never discards a card that it rates as more needed than one that it keeps. A figure that it
-  remembers you collecting is always rated as needed. Whether a card would complete a play for you
-  is only tested.
+- It remembers the ending that's worked out for your latest rejected meld, or that there was none.
+  It keeps that until a card like one that you put in leaves your hand, or you steal the dance that
+  the meld was for. That this ending is the right one, and the one printed, is only tested.
+- It never discards a card that it rates as more needed than one that it keeps. A card like the
+  ending that it remembers is rated above all others, and a smaller play above a larger one. A
+  figure that it remembers you collecting is always rated as needed. Whether a card would complete a
+  play for you, and of how many cards, is only tested.
 
 ## What's checked at run time
 Each of the computer's moves goes through the same rules as yours, and an illegal one would stop the
@@ -82,6 +93,10 @@ program.
 - The dancers that are named for a rejected lay or splice, by example and over whole games.
 - How the computer rates your needs, and when it says that it holds a card back. Both are compared
   with a slow model over whole games, against each rival. A card that would mend a meld that you
-  showed is checked to be needed, for melds of every size.
+  showed is checked to be needed, for melds of every size. The size of a card's smallest play is
+  compared with a list of every play, for hands of every size.
+- That the ending which was printed is the one that's held back, until it lapses, over whole games.
+- That a dance's gaps are numbered just when some cards could steal it, for random dances of one or
+  two figures.
 - That its moves, like its memory, are the same whichever of two look-alike cards you play. Whole
   games against the Fool are played both ways.

@@ -40,12 +40,12 @@ fn can_weave(chosen: [Figure], base: [Figure]) -> Bool {
   weaving.can_finish((u64(1) << chosen.size) - 1, 0, home)
 }
 
-type Weaving { chosen: [Figure], base: [Figure], tried: Set<(u64, Size, Formation)> = Set() }
+type Weaving { chosen: [Figure], base: [Figure], tried: Set<(u64, Size, Int)> = Set() }
 
 // `unused` has a bit for each chosen figure.
 fn Weaving.can_finish(edit self, unused: u64, base_used: Size, formation: Formation) -> Bool {
   if unused == 0 and base_used == @base.size { return formation == home }
-  if not @tried.add((unused, base_used, formation)) { return false }
+  if not @tried.add((unused, base_used, as_digits(formation))) { return false }
 
   for at, figure in @chosen {
     bit = u64(1) << at
@@ -55,4 +55,11 @@ fn Weaving.can_finish(edit self, unused: u64, base_used: Size, formation: Format
 
   next = @base.get(base_used) else return false
   @can_finish(unused, base_used + 1, next.rearrange(formation))
+}
+
+// Hashing one number is much quicker than hashing six, and that's most of a search's work.
+fn as_digits(formation: Formation) -> Int {
+  var digits = 0
+  for dancer in formation { digits = digits * 10 + dancer }
+  digits
 }

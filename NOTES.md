@@ -11,13 +11,17 @@
    be seen across the table.
 7. The computer never discards a card that I seem to need more than one that it keeps.
 8. It judges my needs only from what could be seen across the table.
-9. A dance's gaps are numbered only if some cards could steal it.
+9. A dance's gaps are numbered only if some cards of the deck could steal it.
+10. A resumed game goes on exactly as if I'd never left, with all that the computer remembers,
+    however the program was stopped.
+11. A match's totals are the bars of its finished deals, each counted once.
+12. Every rule of a single game holds in each deal, whoever leads.
 
 ## Other rules that a player would notice
 - The deck has 72 cards: eight figures, at one, two or three hops, in three copies each.
 - Hands are topped up, so nobody goes out. The game ends after the turn that empties the stock, and
   the most bars win. Equal bars are a tie, and cards left in a hand cost nothing.
-- The human goes first, and so may get one turn more than the computer.
+- Whoever leads may get one turn more than the other. You lead a single game.
 - You're warned whenever your turn and the computer's could empty the stock between them, which is
   from 16 cards before your draw, and 15 after it. So the warning usually comes a few turns early.
 - A dance has no least length, so a pair will do. Nobody can splice into their own dance.
@@ -37,8 +41,8 @@
   so none is named if all three copies are in the run.
 - The computer can't tell look-alike cards apart. It forgets a card that it saw in your hand when
   any like it leaves, and only counts two if you show them together or take the second.
-- The computer sees which gaps the cards of a rejected splice went into, since the ending can
-  depend on that.
+- The computer sees which gaps the cards of a rejected splice went into, but only the named ending
+  may depend on them.
 - You seem to need a card in this order, from most to least:
   1. A card like the ending that was named for your latest rejected meld.
   2. A card that makes a lay or a splice, of any length, with cards seen in your hand. The fewer
@@ -53,4 +57,22 @@
 - The computer says when it gives up a better card in order to hold one back.
 - The Fool looks for lays of up to 3 cards and splices of up to 2, as hints do. The Foreman looks
   for 4 and 3, and the Squire for 8 and 4.
-- The end of input quits the game, with exit code 0. Nothing is saved.
+- The end of input quits the game, with exit code 0.
+- With seed S, deal K of a match has the hands, discard and stock of `--seed` S+K-1, whoever leads.
+  A seed too large for that is a bad option. The title line always shows S.
+- The rival starts each deal remembering nothing. When it leads, its first turn is told once, before
+  your table, and isn't told again when you resume.
+- Between deals, any move, `try` or `hint`, however mistyped its cards, gets `This deal is over.
+  Type next.` A line that's no command, such as `draw 2`, gets its usual reply, as do `help` and
+  `rules`. During a deal, `next` gets `Finish this deal first.`
+- Quitting a match shows the bars of the deal on the table, and then the score sheet. An unfinished
+  deal isn't on the sheet. `score` and `next` aren't commands in a single game.
+- With `--save`, a new game is saved before anything is shown, and whatever a line changes is saved
+  before its reply. A line that changes nothing, such as `quit`, writes nothing.
+- Resuming shows the title line, `Resumed.`, in a match the deal's opening line, and what `look`
+  shows. A finished game shows the same, and exits with 0. Its file is kept.
+- A seed, rival or number of deals that differs from the file's exits with 2. A file that can't be
+  read, or is empty, cut short, damaged or not a saved game, exits with 1. So does a failed save,
+  and that line gets no reply. Each names the file on standard error, and leaves it as it was.
+- A save also fails if the file has been changed or removed since this run last read or wrote it. So
+  a game that was left open in another terminal can't overwrite later play.

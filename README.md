@@ -70,7 +70,8 @@ rule out a panic.
   on the cards in your hand or the stock. You can never move on its turn.
 - It only remembers what could be seen across the table. If two moves look alike, on tables that
   look alike, and are both accepted, both rejected or both refused, it learns the same from each.
-  For rejected splices, the cards from your hand have to look alike too, in the same order.
+  Which gaps the cards of a rejected splice went into can decide whether it remembers an ending, and
+  nothing else.
 - It remembers the cards that you take or show in a rejected meld, until cards like them leave your
   hand, and you really hold all that it remembers. It learns nothing from a rehearsal or a hint.
 - It remembers the ending that's worked out for your latest rejected meld, or that there was none.

@@ -4,8 +4,8 @@ part of session
 
 // Makes a move in each of two games. Their hands, stocks and copy numbers may differ in any way,
 // but if the tables, the moves and their outcomes look alike, the computer is left the same in
-// both. For a rejected splice, the cards from the hand have to look alike too, in order, since the
-// ending that's named depends on which gaps they went into.
+// both. Which gaps the cards of a rejected splice went into can only decide whether an ending is
+// named.
 pub fn remembers_only_what_shows(
   edit first: Session,
   edit second: Session,
@@ -30,8 +30,12 @@ pub fn remembers_only_what_shows(
   second_outcome = second.outcome(second_move)
   proof_only(
     first_outcome != second_outcome
-      or (first_outcome == :rejected and first_move is :splice(_, _) and not same_gaps)
       or identical(first.computer, second.computer)
+      or (first_outcome == :rejected
+        and first_move is :splice(_, _)
+        and not same_gaps
+        and first.computer.level == second.computer.level
+        and first.computer.tells.only_one_has_ending(second.computer.tells))
   )
 }
 
@@ -47,6 +51,11 @@ proof fn same_sightings(move: Move, view: View, other_move: Move, other_view: Vi
       and sightings.rejected(move, view) returns seen
       and sightings.rejected(other_move, other_view) returns other {
     seen == other
+  }
+
+  claim if sightings.rejected(move, view) returns :showed(shown, ending)
+      and sightings.rejected(other_move, other_view) returns :showed(other_shown, other_ending) {
+    shown == other_shown and (ending == other_ending or ending is none or other_ending is none)
   }
 }
 

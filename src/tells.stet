@@ -33,6 +33,12 @@ pub type Tells {
 
 pub fn Tells.new() -> Tells { Tells { held: [], collected: Set(), ending: none } }
 
+// Two memories differ in nothing but that one of them has no ending.
+pub spec fn Tells.only_one_has_ending(self, other: Tells) -> Bool {
+  (@ending is none or other.ending is none)
+    and identical(Tells { ..self, ending: none }, Tells { ..other, ending: none })
+}
+
 pub fn Tells.note(edit self, sighting: Sighting) {
   claim every figure: Figure {
     @collected.has(figure) == match sighting {

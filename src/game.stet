@@ -56,9 +56,10 @@ pub type Game {
   // A player who has to draw always can.
   claim if @phase == :drawing { not @stock.is_empty() }
 
-pub fn Game.deal(seed: Int) -> Game {
+// A seed gives each player the same cards, whoever leads.
+pub fn Game.deal(seed: Int, leader: Player = :human) -> Game {
   claim result.hands[0].size == 7 and result.hands[1].size == 7 and result.discards.size == 1
-  claim result.melds.is_empty() and result.turn == :human and result.phase == :drawing
+  claim result.melds.is_empty() and result.turn == leader and result.phase == :drawing
 
   var stock = deck(), rng = random.new(seed)
   rng.shuffle(edit stock)
@@ -67,7 +68,7 @@ pub fn Game.deal(seed: Int) -> Game {
   top_up(edit human_hand, edit stock)
   top_up(edit computer_hand, edit stock)
   face_up = stock.remove(stock.size - 1)
-  Game { stock, discards: [face_up], hands: [human_hand, computer_hand] }
+  Game { stock, discards: [face_up], hands: [human_hand, computer_hand], turn: leader }
 }
 
 // Fills a hand as far as the stock allows, and sorts it.

@@ -19,6 +19,10 @@ test "a deal gives each player seven cards, and turns one up" (seed: Int) {
   expect game == Game.deal(seed)
 }
 
+test "the cards are dealt the same whoever leads" (seed: Int) {
+  expect Game.deal(seed, :computer) == Game { ..Game.deal(seed), turn: :computer }
+}
+
 test "a turn is one draw and then one discard" {
   var game = Game.deal(1)
   card = game.hands[0][0]

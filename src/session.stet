@@ -6,7 +6,7 @@ import ./commands { Mistake }
 import ./computer { Computer, Level, is_withholding }
 import ./dances { NotADance }
 import ./endings
-import ./game { Game, Meld, Move, Refusal, View, spent }
+import ./game { Game, Meld, Move, Player, Refusal, View, spent }
 import ./help
 import ./hints
 import ./narration
@@ -28,8 +28,9 @@ pub spec fn Session.is_back_with_human(self) -> Bool {
   @game.turn == :human or @game.phase == :over
 }
 
-pub fn Session.new(seed: Int, level: Level) -> Session {
-  Session { game: Game.deal(seed), computer: Computer(level) }
+// If the computer leads, call `computer_turn` before the human types anything.
+pub fn Session.new(seed: Int, level: Level, leader: Player = :human) -> Session {
+  Session { game: Game.deal(seed, leader), computer: Computer(level) }
 }
 
 pub fn Session.is_over(self) -> Bool { @has_quit or @game.phase == :over }
@@ -120,12 +121,7 @@ fn Session.human_move(edit self, move: Move) -> List<Text> {
   var lines = narration.move(:human, move, before, @view(), @rival())
   if @game.turn == :human { return lines + narration.hand_and_prompt(@view()) }
 
-  while @game.turn == :computer and @game.phase != :over {
-    invariant before.could_be_last_turn() or @game.outlasts_computers_turn()
-
-    lines.append(@computer_move())
-  }
-
+  lines.append(@computer_turn())
   lines + @look()
 }
 
@@ -197,6 +193,23 @@ spec fn undoes(move: Move, melds: [Meld], ending: Ending) -> Bool {
   (move is :splice(at, _) and ending.dance == at) or any face: Face {
     ending.put_in.count_of(face) > 0 and copies(spent(move, melds), face) > 0
   }
+}
+
+// Plays and tells the computer's turn, if it's the one to move.
+pub fn Session.computer_turn(edit self) -> List<Text> {
+  claim @is_back_with_human()
+  claim if (old @game).outlasts_computers_turn() { @game.phase == :drawing }
+  claim identical(@computer, old @computer)
+
+  spec was_deep = @game.outlasts_computers_turn()
+  var lines = List<Text>()
+  while @game.turn == :computer and @game.phase != :over {
+    invariant if was_deep { @game.outlasts_computers_turn() }
+
+    lines.append(@computer_move())
+  }
+
+  lines
 }
 
 fn Session.computer_move(edit self) -> List<Text> {

@@ -15,9 +15,28 @@ fn follow_hint(edit session: Session) -> List<Text> {
   reply
 }
 
+// A deal that's ready for the human's first line.
+fn led_by(leader: Player, seed: Int, level: Level = :fool) -> Session {
+  var session = Session(seed, level, leader)
+  _ = session.computer_turn()
+  session
+}
+
+test "the computer can lead, and its first turn is told" {
+  var session = Session(2, :fool, :computer)
+  expect session.computer_turn() == [
+    "The Fool takes Circle Left/2.",
+    "The Fool dances them home in 1 bar: Circle Right/2, Circle Left/2",
+    "The Fool discards Circle Left/1.",
+  ]
+  expect session.view().hand == Session(2, :fool).view().hand
+  expect session.look().last() == "draw (55 in the stock) or take (Circle Left/1)?"
+  expect session.computer_turn() == []
+}
+
 test "every hint is a legal move, and the verdict follows the score" {
   set_time_limit(120s)
-  var session = Session(each(0..15), :fool), reply = List<Text>()
+  var session = led_by(each(Player.all), each(0..15)), reply = List<Text>()
   while not session.is_over() { reply = follow_hint(edit session) }
 
   lead = session.view().score(:human) - session.view().score(:computer)
@@ -340,10 +359,10 @@ fn replay_turn(edit game: Game, rival: Computer) -> (Card, View)? {
 
 test "in whole games, no discard is needed more than a card that's kept" {
   set_time_limit(120s)
-  level = each(Level.all)
+  (level, leader) = (each(Level.all), each(Player.all))
   var withheld = 0
   for seed in 0..10 {
-    var session = Session(seed, level), onlooker = Onlooker {}, rng = random.new(seed)
+    var session = led_by(leader, seed, level), onlooker = Onlooker {}, rng = random.new(seed)
     while not session.is_over() {
       before = session.view()
       var replay = copy session.game

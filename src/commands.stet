@@ -8,6 +8,8 @@ pub type Command =
   | rehearse_splice(meld: Size, woven: List<Card>)
   | hint
   | look
+  | score
+  | next
   | help
   | rules
   | quit
@@ -41,6 +43,8 @@ pub fn parse(line: Str, view: View) -> Command {
     }
     ["try", ..] => parse_rehearsal(words[1..], view)
     ["hint"] => :hint
+    ["score"] => :score
+    ["next" | "n"] => :next
     ["help" | "?"] => :help
     ["rules"] => :rules
     ["quit" | "q"] => :quit

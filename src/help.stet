@@ -19,6 +19,8 @@ pub const commands = """
   discard c, x c      discard, and end your turn
   hint                point out a small play, which may not be your best
   look                show the table again
+  score               in a match (--deals N), show the score sheet
+  next, n             in a match, start the next deal once this one is over
   rules               explain the game
   quit, q             leave the game
   """
@@ -43,6 +45,10 @@ const how_to_play = """
 
   Your rival watches what you take, and any meld that's rejected, and holds back
   the discards that you seem to need. It doesn't see what you try.
+
+  Start with --deals N for a match of up to 12 deals. You lead the odd ones, and
+  your rival the even ones. It starts each deal remembering nothing. The most
+  bars in all win the match.
 
   A figure moves whoever stands in its places at the time. A card's picture shows
   what it does from home, with a dot for each dancer who stays put.

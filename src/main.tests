@@ -211,5 +211,22 @@ test "a wrong option exits with 2" with scenarios {
   scenarios.run(main, autostart: false, () => {
     expect run_command("--rival bagman").exit_code == 2
     expect run_command("--seed x").exit_code == 2
+    expect run_command("--deals 0").exit_code == 2
+    expect run_command("--deals 13").exit_code == 2
+    expect run_command("--seed 9223372036854775807 --deals 2").exit_code == 2
+    expect run_command("--seed 9223372036854775797 --deals 12").exit_code == 2
   })
+}
+
+test "a match can end on the largest seed, and welcomes you once" with scenarios {
+  input = ("d\nx a\n".repeat(29) + "n\n").repeat(2)
+  printed = transcript("--seed 9223372036854775806 --deals 2", input)
+  expect printed.contains("{help.welcome}\nDeal 1 of 2. You lead.\n")
+  expect printed.count(help.welcome) == 1
+  expect printed.lines().last() is some(last) and last.starts_with("The Fool wins the match by ")
+}
+
+test "one deal plays as a single game" with scenarios {
+  input = "score\nnext\nd\nx a\n"
+  expect transcript("--seed 1 --deals 1", input) == transcript("--seed 1", input)
 }

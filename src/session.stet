@@ -1,4 +1,4 @@
-// One game as a conversation: each line from the player gets some lines in reply.
+// One deal as a conversation: each line from the player gets some lines in reply.
 part fair_play
 
 import ./cards { Card, Face, copies }
@@ -15,7 +15,7 @@ import ./sightings { Ending }
 import ./splices { BadSplice }
 import ./tells { Tells }
 
-pub type Session { game: Game, computer: Computer, has_quit: Bool = false }
+pub type Session { game: Game, computer: Computer, pub readonly has_quit: Bool = false }
   // The human really holds each card that the computer remembers.
   claim every face: Face {
     @computer.tells.held.count_of(face) <= copies(@game.hand(:human), face)
@@ -33,7 +33,9 @@ pub fn Session.new(seed: Int, level: Level, leader: Player = :human) -> Session 
   Session { game: Game.deal(seed, leader), computer: Computer(level) }
 }
 
-pub fn Session.is_over(self) -> Bool { @has_quit or @game.phase == :over }
+pub fn Session.is_finished(self) -> Bool { @game.phase == :over }
+
+pub fn Session.level(self) -> Level { @computer.level }
 
 pub fn Session.look(self) -> List<Text> { narration.whole_table(@view(), @rival()) }
 
@@ -88,6 +90,7 @@ fn Session.obey(edit self, line: Str) -> List<Text> {
     :rehearse_splice(at, woven) => narration.splice_rehearsal(@game.melds[at], woven)
     :hint => [hints.hint(@view())]
     :look => @look()
+    :score | :next => fail Mistake.unknown_command  // Only a match has these.
     :help => [help.commands]
     :rules => [help.rules()]
     :quit => {
@@ -231,6 +234,6 @@ fn Session.computer_move(edit self) -> List<Text> {
 }
 
 // The narration is only given this view, so it can't show the computer's hand.
-fn Session.view(self) -> View { @game.view(:human) }
+pub fn Session.view(self) -> View { @game.view(:human) }
 
 fn Session.rival(self) -> Str { @computer.level.title }

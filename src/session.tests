@@ -37,7 +37,7 @@ test "the computer can lead, and its first turn is told" {
 test "every hint is a legal move, and the verdict follows the score" {
   set_time_limit(120s)
   var session = led_by(each(Player.all), each(0..15)), reply = List<Text>()
-  while not session.is_over() { reply = follow_hint(edit session) }
+  while not session.is_finished() { reply = follow_hint(edit session) }
 
   lead = session.view().score(:human) - session.view().score(:computer)
   verdict = if lead > 0 {
@@ -59,7 +59,7 @@ test "you're warned of a last turn when it's the computer who will empty the sto
 
   _ = follow_hint(edit session)
   while session.view().phase == :playing { _ = follow_hint(edit session) }
-  expect session.is_over()
+  expect session.is_finished()
 }
 
 test "the warning starts once two turns could empty the stock" {
@@ -171,7 +171,7 @@ test "whatever is typed, the cards that the computer has seen are in the human's
 ) {
   var session = Session(seed, :fool)
   for step in steps {
-    if session.is_over() { return }
+    if session.is_finished() { return }
     expect not take_step(edit session, step).is_empty()
     (held, hand) = (session.computer.tells.held, faces(session.view().hand))
     expect held.all(
@@ -207,7 +207,7 @@ test "in whole games, each rejected lay or splice names exactly its strays" {
   var lays = 0, splices_seen = 0
   for seed in 0..15 {
     var session = Session(seed, :fool), rng = random.new(seed)
-    while not session.is_over() {
+    while not session.is_finished() {
       view = session.view()
       line = clumsy.next_line(view, edit rng)
       reply = session.respond(line)
@@ -241,7 +241,7 @@ test "in whole games, an ending is suggested just when it would make the meld le
   var lays = 0, steals = 0
   for seed in 0..15 {
     var session = Session(seed, :fool), rng = random.new(seed)
-    while not session.is_over() {
+    while not session.is_finished() {
       view = session.view()
       for _ in 0..3 {
         line = clumsy.any_meld(view, edit rng)
@@ -271,7 +271,7 @@ test "in whole games, a rehearsal foretells what the real meld would do" {
   var outcomes = Set<Text>()
   for seed in 0..15 {
     var session = Session(seed, :fool), rng = random.new(seed)
-    while not session.is_over() {
+    while not session.is_finished() {
       for _ in 0..10 {
         if session.view().phase == :drawing { break }
 
@@ -332,7 +332,7 @@ test "in whole games, it makes no difference which of two look-alikes is played"
   var differing_games = 0
   for seed in 0..40 {
     var first = Session(seed, :fool), second = Session(seed, :fool), rng = random.new(seed)
-    while not first.is_over() {
+    while not first.is_finished() {
       line = clumsy.next_line(first.view(), edit rng)
       other_line = with_other_copies(line, first.view().hand, second.view().hand)
       expect rivals_moves(first.respond(line)) == rivals_moves(second.respond(other_line))
@@ -363,7 +363,7 @@ test "in whole games, no discard is needed more than a card that's kept" {
   var withheld = 0
   for seed in 0..10 {
     var session = led_by(leader, seed, level), onlooker = Onlooker {}, rng = random.new(seed)
-    while not session.is_over() {
+    while not session.is_finished() {
       before = session.view()
       var replay = copy session.game
       line = clumsy.next_line(before, edit rng)
@@ -421,7 +421,7 @@ test "in whole games, the ending that was named is kept before any other card, u
   var lays = 0, steals = 0
   for seed in 0..15 {
     var session = Session(seed, :fool), onlooker = Onlooker {}, rng = random.new(seed)
-    while not session.is_over() {
+    while not session.is_finished() {
       before = session.view()
       line = near_miss_or_clumsy(session, edit rng)
       reply = session.respond(line)

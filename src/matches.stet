@@ -1,0 +1,92 @@
+// A match of several deals, as a conversation. A single game is a match of one deal, which never
+// mentions that it's a match.
+import ./commands
+import ./computer { Level }
+import ./game { Player }
+import ./scores { Score }
+import ./session { Session }
+
+pub type DealCount = Int where 1 <= it <= 12
+
+// Each deal takes the seed after the last one's.
+pub fn has_enough_seeds(seed: Int, deals: DealCount) -> Bool {
+  seed <= Int.max_value() - (deals - 1)
+}
+
+// A deal stays on the table once it's finished, and only joins `earlier` when the next is dealt.
+pub type Match {
+  pub readonly seed: Int,
+  pub readonly deals: DealCount,
+  earlier: List<Score>,
+  deal: Session,
+}
+  claim has_enough_seeds(@seed, @deals) and @earlier.size < @deals
+  claim @deal.is_back_with_human()
+
+pub fn Match.new(seed: Int, level: Level, deals: DealCount) -> Match {
+  proved require has_enough_seeds(seed, deals)
+
+  Match { seed, deals, earlier: [], deal: Session(seed, level) }
+}
+
+pub fn Match.level(self) -> Level { @deal.level() }
+
+pub fn Match.is_over(self) -> Bool { @deal.has_quit or @finished().size == @deals }
+
+// What the player is shown on sitting down.
+pub fn Match.opening(self) -> List<Text> {
+  if @deals == 1 { @deal.look() } else { [@heading()] + @deal.look() + @ending() }
+}
+
+pub fn Match.respond(edit self, line: Str) -> List<Text> {
+  if @deals == 1 { return @deal.respond(line) }
+
+  command = commands.parse(line, @deal.view()) catch mistake {
+    is_too_late = @deal.is_finished() and mistake != :unknown_command
+    return [if is_too_late { deal_is_over } else { mistake.message }]
+  }
+
+  match command {
+    :move(_) | :rehearse(_) | :rehearse_splice(_, _) | :hint if @deal.is_finished() => [
+      deal_is_over,
+    ]
+    :move(_) | :look => @deal.respond(line) + @ending()
+    :rehearse(_) | :rehearse_splice(_, _) | :hint | :help | :rules => @deal.respond(line)
+    :quit => @deal.respond(line) + @sheet()
+    :score => @sheet()
+    :next => if @deal.is_finished() { @next_deal() } else { ["Finish this deal first."] }
+  }
+}
+
+const deal_is_over = "This deal is over. Type next."
+
+fn Match.next_deal(edit self) -> List<Text> {
+  earlier = @finished()
+  var deal = Session(@seed + earlier.size, @level(), leader(earlier.size + 1))
+  first_turn = deal.computer_turn()
+  (@earlier, @deal) = (earlier, deal)
+  [@heading()] + first_turn + @deal.look()
+}
+
+fn leader(deal_number: Int) -> Player {
+  if deal_number % 2 == 1 { :human } else { :computer }
+}
+
+fn Match.finished(self) -> List<Score> {
+  if @deal.is_finished() { @earlier + [Score.of(@deal.view())] } else { @earlier }
+}
+
+fn Match.heading(self) -> Text {
+  number = @earlier.size + 1
+  who = if leader(number) == :human { "You lead." } else { "The {@level().title} leads." }
+  "Deal {number} of {@deals}. {who}"
+}
+
+fn Match.sheet(self) -> List<Text> { scores.sheet(@finished(), @deals, @level().title) }
+
+// What follows the final table of a deal.
+fn Match.ending(self) -> List<Text> {
+  if not @deal.is_finished() { return [] }
+  if @finished().size < @deals { return @sheet() + ["next or quit?"] }
+  @sheet() + [scores.verdict(@finished(), @level().title)]
+}

@@ -1,0 +1,105 @@
+import ./hinted { play_by_hints }
+
+test "a deal ends with its verdict, the sheet and a prompt, and look shows them again" {
+  var playing = Match(1, :fool, 3)
+  expect playing.opening() == ["Deal 1 of 3. You lead."] + Session(1, :fool).look()
+  expect playing.respond("score") == ["Match: you 0, the Fool 0, after 0 of 3 deals."]
+  expect playing.respond("next") == ["Finish this deal first."]
+
+  reply = play_by_hints(edit playing)
+  expect reply.last_items(4) == [
+    "The Fool wins by 10 bars.",
+    "Deal 1: you 6, the Fool 16.",
+    "Match: you 6, the Fool 16, after 1 of 3 deals.",
+    "next or quit?",
+  ]
+
+  shown = playing.respond("look")
+  expect shown[1].starts_with("=== The music stops.") and reply.last_items(shown.size) == shown
+  expect not playing.is_over()
+}
+
+test "between deals, no move, try or hint is heard, however it's mistyped" {
+  var playing = Match(1, :fool, 3)
+  _ = play_by_hints(edit playing)
+  before = playing
+  for line in [
+    "draw", "t", "x z", "x a", "x", "lay a b", "lay aa", "l", "s 99 a0", "s 1 a", "hint",
+  ] {
+    expect playing.respond(line) == ["This deal is over. Type next."]
+  }
+
+  for line in ["try", "try a", "try 1 a0", "try z"] {
+    expect playing.respond(line) == ["This deal is over. Type next."]
+  }
+
+  for line in ["caper", "help", "rules"] {
+    var single = Session(1, :fool)
+    expect playing.respond(line) == single.respond(line)
+  }
+
+  expect playing == before
+}
+
+test "the rival leads the second deal, which has the cards of the next seed" {
+  var playing = Match(1, :fool, 3)
+  _ = play_by_hints(edit playing)
+  expect playing.respond(each("next", "n"))
+    == [
+      "Deal 2 of 3. The Fool leads.",
+      "The Fool takes Circle Left/2.",
+      "The Fool dances them home in 1 bar: Circle Right/2, Circle Left/2",
+      "The Fool discards Circle Left/1.",
+    ] + playing.respond("look")
+  expect playing.deal.view().hand == Session(2, :fool).view().hand
+  expect playing.respond("look").last() == "draw (55 in the stock) or take (Circle Left/1)?"
+
+  sheet: List<Text> = [
+    "Deal 1: you 6, the Fool 16.",
+    "Match: you 6, the Fool 16, after 1 of 3 deals.",
+  ]
+  expect playing.respond("score") == sheet
+  expect playing.respond("quit")
+    == ["You hang up your bells. You have 0 bars and the Fool has 1."] + sheet
+  expect playing.is_over()
+}
+
+test "two deals of three can be won, and the match lost" {
+  var playing = Match(1, :fool, 3)
+  for _ in 0..2 {
+    _ = play_by_hints(edit playing)
+    _ = playing.respond("next")
+  }
+
+  expect playing.deal == Session(3, :fool)
+  expect play_by_hints(edit playing).last_items(6) == [
+    "You win by 3 bars!",
+    "Deal 1: you 6, the Fool 16.",
+    "Deal 2: you 14, the Fool 11.",
+    "Deal 3: you 13, the Fool 10.",
+    "Match: you 33, the Fool 37, after 3 of 3 deals.",
+    "The Fool wins the match by 4 bars.",
+  ]
+  expect playing.is_over()
+}
+
+test "a match can be a tie" {
+  var playing = Match(15, :fool, 2)
+  _ = play_by_hints(edit playing)
+  _ = playing.respond("next")
+  expect play_by_hints(edit playing).last_items(4) == [
+    "Deal 1: you 14, the Fool 11.",
+    "Deal 2: you 10, the Fool 13.",
+    "Match: you 24, the Fool 24, after 2 of 2 deals.",
+    "The match is a tie.",
+  ]
+}
+
+test "a single game has no score or next" {
+  var playing = Match(1, :fool, 1)
+  expect playing.opening() == Session(1, :fool).look()
+  expect playing.respond(each("score", "next", "n"))
+    == ["I don't know that command. Type help for a list."]
+  expect play_by_hints(edit playing).last() == "The Fool wins by 10 bars."
+  expect playing.is_over()
+}

@@ -1,3 +1,5 @@
+import random
+import ./clumsy
 import ./hinted { play_by_hints }
 
 test "a deal ends with its verdict, the sheet and a prompt, and look shows them again" {
@@ -102,4 +104,44 @@ test "a single game has no score or next" {
     == ["I don't know that command. Type help for a list."]
   expect play_by_hints(edit playing).last() == "The Fool wins by 10 bars."
   expect playing.is_over()
+}
+
+// The human's bars and the rival's, as the final table gives them.
+fn printed_bars(reply: [Text]) -> (Int, Int) {
+  heading = reply.first_where(said => said.starts_with("=== The music stops."))
+    else panic("the deal is over")
+  [yours, theirs] = heading.replace(".", "").words().filter_map(word => word.to_int())
+    else panic("it has two numbers")
+  (yours, theirs)
+}
+
+test "each deal of a long match plays as it would alone, and is counted once" {
+  set_time_limit(120s)
+  (seed, level, deals) = each((-3, Level.fool, 12), (40, Level.squire, 3))
+  var playing = Match(seed, level, deals), rng = random.new(seed)
+  var deal_lines = List<Text>(), yours = 0, theirs = 0
+  for number in 1..=deals {
+    var alone = Session(seed + number - 1, level, if number % 2 == 0 { :computer } else { :human })
+    first_turn = alone.computer_turn()
+    if number > 1 {
+      expect playing.respond("next")[1..] == first_turn + alone.look()
+    }
+
+    expect playing.deal == alone
+
+    while not alone.is_finished() {
+      expect playing.respond("next") == ["Finish this deal first."]
+      expect playing.respond("score")[..number - 1] == deal_lines
+      line = clumsy.next_line(alone.view(), edit rng)
+      expect playing.respond(line).starts_with(alone.respond(line))
+    }
+
+    bars = printed_bars(alone.look())
+    (yours, theirs) = (yours + bars.0, theirs + bars.1)
+    deal_lines.push("Deal {number}: you {bars.0}, the {level.title} {bars.1}.")
+    total = "Match: you {yours}, the {level.title} {theirs}, after {number} of {deals} deals."
+    for line in ["look", "x a", "look"] { _ = playing.respond(line) }
+    expect playing.respond("score") == deal_lines + [total]
+    expect playing.is_over() == (number == deals)
+  }
 }

@@ -24,8 +24,12 @@ pub table Mistake | message: Str {
   no_such_gap     | "Follow each card's letter with a gap of that dance, as in: splice 1 c0 f1"
 }
 
+fn simplified(line: Str) -> Text { line.lower_ascii().replace(",", " ") }
+
+pub fn is_quit(line: Str) -> Bool { simplified(line).trim() is "quit" | "q" }
+
 pub fn parse(line: Str, view: View) -> Command {
-  plain = line.lower_ascii().replace(",", " ")
+  plain = simplified(line)
   words = plain.words().list()
   match words {
     [] | ["look"] => :look
@@ -47,7 +51,7 @@ pub fn parse(line: Str, view: View) -> Command {
     ["next" | "n"] => :next
     ["help" | "?"] => :help
     ["rules"] => :rules
-    ["quit" | "q"] => :quit
+    [word] if is_quit(word) => :quit
     else => fail Mistake.unknown_command
   }
 }

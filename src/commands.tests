@@ -26,6 +26,11 @@ test "a splice puts each card in its gap" {
   expect typed("try 1 c2 b0 a2") == :rehearse_splice(0, woven)
 }
 
+test "the lines that end the program are those that are read as quit" {
+  line = each("", " ", ",", "\t", "\r", "x ") + each("q", "QUIT", "qu", "") + each("", ", ", " q")
+  expect is_quit(line) == ((typed(line) catch _ { Command.look }) == :quit)
+}
+
 test "mistakes" {
   expect typed(each("caper", "draw 2")) fails :unknown_command
   expect typed(each("lay", "try")) fails :no_cards

@@ -1,5 +1,6 @@
 import cli
 import io
+import ./commands
 import ./computer { Level }
 import ./help
 import ./matches { DealCount, Match, has_enough_seeds }
@@ -23,6 +24,7 @@ fn main() -> u8 {
   while not conversation.is_over() {
     typed = input.read_line()?.utf8_lossy() else "quit"
     for line in conversation.respond(typed) { Console.print(line) }
+    if commands.is_quit(typed) { break }
   }
 
   0

@@ -226,6 +226,13 @@ test "a match can end on the largest seed, and welcomes you once" with scenarios
   expect printed.lines().last() is some(last) and last.starts_with("The Fool wins the match by ")
 }
 
+test "quitting a match shows the sheet, and ends the program" with scenarios {
+  expect transcript("--seed 1 --deals 3", each("", " Q,\nlook\n")).lines().last_items(2) == [
+    "You hang up your bells. You have 0 bars and the Fool has 0.",
+    "Match: you 0, the Fool 0, after 0 of 3 deals.",
+  ]
+}
+
 test "one deal plays as a single game" with scenarios {
   input = "score\nnext\nd\nx a\n"
   expect transcript("--seed 1 --deals 1", input) == transcript("--seed 1", input)

@@ -31,7 +31,7 @@ pub fn Match.new(seed: Int, level: Level, deals: DealCount) -> Match {
 
 pub fn Match.level(self) -> Level { @deal.level() }
 
-pub fn Match.is_over(self) -> Bool { @deal.has_quit or @finished().size == @deals }
+pub fn Match.is_over(self) -> Bool { @finished().size == @deals }
 
 // What the player is shown on sitting down.
 pub fn Match.opening(self) -> List<Text> {
@@ -87,6 +87,6 @@ fn Match.sheet(self) -> List<Text> { scores.sheet(@finished(), @deals, @level().
 // What follows the final table of a deal.
 fn Match.ending(self) -> List<Text> {
   if not @deal.is_finished() { return [] }
-  if @finished().size < @deals { return @sheet() + ["next or quit?"] }
+  if not @is_over() { return @sheet() + ["next or quit?"] }
   @sheet() + [scores.verdict(@finished(), @level().title)]
 }

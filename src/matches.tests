@@ -63,7 +63,6 @@ test "the rival leads the second deal, which has the cards of the next seed" {
   expect playing.respond("score") == sheet
   expect playing.respond("quit")
     == ["You hang up your bells. You have 0 bars and the Fool has 1."] + sheet
-  expect playing.is_over()
 }
 
 test "two deals of three can be won, and the match lost" {

@@ -15,7 +15,7 @@ import ./sightings { Ending }
 import ./splices { BadSplice }
 import ./tells { Tells }
 
-pub type Session { game: Game, computer: Computer, pub readonly has_quit: Bool = false }
+pub type Session { game: Game, computer: Computer }
   // The human really holds each card that the computer remembers.
   claim every face: Face {
     @computer.tells.held.count_of(face) <= copies(@game.hand(:human), face)
@@ -93,10 +93,7 @@ fn Session.obey(edit self, line: Str) -> List<Text> {
     :score | :next => fail Mistake.unknown_command  // Only a match has these.
     :help => [help.commands]
     :rules => [help.rules()]
-    :quit => {
-      @has_quit = true
-      ["You hang up your bells. {show.score(@view(), @rival())}"]
-    }
+    :quit => ["You hang up your bells. {show.score(@view(), @rival())}"]
   }
 }
 

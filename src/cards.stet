@@ -82,6 +82,12 @@ pub fn remaining(hand: [Card], played: [Card]) -> List<Card>? {
   left
 }
 
+pub fn is_whole_deck(found: [Card]) -> Bool {
+  claim result == every card: Card { found.count_of(card) == 1 }
+
+  remaining(deck(), found) is not none and remaining(found, deck()) is not none
+}
+
 // Takes one face away for each of `gone`, if there's one like it to take.
 pub fn less(had: [Face], gone: [Face]) -> List<Face> {
   claim every face: Face {

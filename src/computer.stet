@@ -1,4 +1,5 @@
 // The computer's choices. It's only ever given a View, so it can't see its rival's hand.
+import bytes { Bytes }
 import ./cards { Card }
 import ./game { Move, View }
 import ./search { Play, Reach }
@@ -13,6 +14,8 @@ pub table Level | title: Str | longest_lay: Size | longest_splice: Size {
 }
 
 pub type Computer { pub readonly level: Level, pub tells: Tells }
+
+pub Computer is Bytes
 
 pub fn Computer.new(level: Level) -> Computer { Computer { level, tells: Tells() } }
 

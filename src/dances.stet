@@ -19,6 +19,15 @@ pub spec fn dances_home(run: [Card]) -> Bool {
 pub type Dance { pub readonly cards: List<Card> }
   claim dances_home(@cards)
 
+// It's saved as its cards, which are performed again when they're read.
+pub Dance is StandIn {
+  fn stand_in(self) -> List<Card> { copy @cards }
+
+  fn from_stand_in(take run: List<Card>) -> Dance? {
+    if is_dance(run) { Dance { cards: run } } else { none }
+  }
+}
+
 // A run that leaves somebody out of place, stops in the middle of a bar, or is empty.
 pub data NotADance { run: List<Card> }
 

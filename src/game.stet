@@ -1,6 +1,6 @@
 // The state of a game, and the moves that change it. Both players go through `Game.play`.
 import random
-import ./cards { Card, deck, remaining }
+import ./cards { Card, deck, is_whole_deck, remaining }
 import ./dances { Dance, NotADance, dances_home }
 import ./splices { is_splice, is_woven_into }
 
@@ -55,6 +55,47 @@ pub type Game {
   }
   // A player who has to draw always can.
   claim if @phase == :drawing { not @stock.is_empty() }
+
+// A game as it's saved, which has to be checked before it's played.
+pub data SavedGame {
+  stock: List<Card>,
+  discards: List<Card>,
+  hands: [List<Card>; 2],
+  melds: List<Meld>,
+  turn: Player,
+  phase: Phase,
+}
+
+pub Game is StandIn {
+  fn stand_in(self) -> SavedGame {
+    Game { stock, discards, hands, melds, turn, phase } = self
+    SavedGame { stock, discards, hands, melds, turn, phase }
+  }
+
+  fn from_stand_in(take saved: SavedGame) -> Game? {
+    SavedGame { stock, discards, hands, melds, turn, phase } = take saved
+    if not is_whole_deck(stock + discards + hands[0] + hands[1] + danced(melds)) { return none }
+    if phase == :drawing and stock.is_empty() { return none }
+    Game { stock, discards, hands, melds, turn, phase }
+  }
+}
+
+fn danced(melds: [Meld]) -> List<Card> {
+  claim every card: Card {
+    result.count_of(card) == melds.sum(meld => meld.dance.cards.count_of(card))
+  }
+
+  var found = List<Card>()
+  for at, next in melds {
+    invariant every card: Card {
+      found.count_of(card) == melds[..at].sum(meld => meld.dance.cards.count_of(card))
+    }
+
+    found.extend(next.dance.cards)
+  }
+
+  found
+}
 
 // A seed gives each player the same cards, whoever leads.
 pub fn Game.deal(seed: Int, leader: Player = :human) -> Game {

@@ -1,8 +1,9 @@
 // A match of several deals, as a conversation. A single game is a match of one deal, which never
 // mentions that it's a match.
+import bytes { Bytes }
 import ./commands
 import ./computer { Level }
-import ./game { Player }
+import ./game { Player, View }
 import ./scores { Score }
 import ./session { Session }
 
@@ -23,6 +24,8 @@ pub type Match {
   claim has_enough_seeds(@seed, @deals) and @earlier.size < @deals
   claim @deal.is_back_with_human()
 
+pub Match is Bytes { is_saved = true }
+
 pub fn Match.new(seed: Int, level: Level, deals: DealCount) -> Match {
   proved require has_enough_seeds(seed, deals)
 
@@ -31,7 +34,9 @@ pub fn Match.new(seed: Int, level: Level, deals: DealCount) -> Match {
 
 pub fn Match.level(self) -> Level { @deal.level() }
 
-pub fn Match.is_over(self) -> Bool { @finished().size == @deals }
+pub fn Match.view(self) -> View { @deal.view() }
+
+pub fn Match.is_over(self) -> Bool { @deal.is_finished() and @earlier.size + 1 == @deals }
 
 // What the player is shown on sitting down.
 pub fn Match.opening(self) -> List<Text> {
@@ -39,9 +44,11 @@ pub fn Match.opening(self) -> List<Text> {
 }
 
 pub fn Match.respond(edit self, line: Str) -> List<Text> {
+  proved require not @is_over()
+
   if @deals == 1 { return @deal.respond(line) }
 
-  command = commands.parse(line, @deal.view()) catch mistake {
+  command = commands.parse(line, @view()) catch mistake {
     is_too_late = @deal.is_finished() and mistake != :unknown_command
     return [if is_too_late { deal_is_over } else { mistake.message }]
   }
@@ -61,6 +68,8 @@ pub fn Match.respond(edit self, line: Str) -> List<Text> {
 const deal_is_over = "This deal is over. Type next."
 
 fn Match.next_deal(edit self) -> List<Text> {
+  proved require @deal.is_finished() and @earlier.size + 1 < @deals
+
   earlier = @finished()
   var deal = Session(@seed + earlier.size, @level(), leader(earlier.size + 1))
   first_turn = deal.computer_turn()
@@ -73,7 +82,7 @@ fn leader(deal_number: Int) -> Player {
 }
 
 fn Match.finished(self) -> List<Score> {
-  if @deal.is_finished() { @earlier + [Score.of(@deal.view())] } else { @earlier }
+  if @deal.is_finished() { @earlier + [Score.of(@view())] } else { @earlier }
 }
 
 fn Match.heading(self) -> Text {

@@ -1,7 +1,7 @@
 // One deal as a conversation: each line from the player gets some lines in reply.
 part fair_play
 
-import ./cards { Card, Face, copies }
+import ./cards { Card, Face, copies, faces, less }
 import ./commands { Mistake }
 import ./computer { Computer, Level, is_withholding }
 import ./dances { NotADance }
@@ -20,6 +20,16 @@ pub type Session { game: Game, computer: Computer }
   claim every face: Face {
     @computer.tells.held.count_of(face) <= copies(@game.hand(:human), face)
   }
+
+pub Session is StandIn {
+  fn stand_in(self) -> (Game, Computer) { (@game, @computer) }
+
+  fn from_stand_in(take saved: (Game, Computer)) -> Session? {
+    (game, computer) = take saved
+    not_held = less(computer.tells.held, faces(game.view(:human).hand))
+    if not_held.is_empty() { Session { game, computer } } else { none }
+  }
+}
 
 spec fn Session.remembered(self, face: Face) -> Int { @computer.tells.held.count_of(face) }
 

@@ -1,4 +1,5 @@
 // What the human seems to need, judging only by what they've done in the open.
+import bytes { Bytes }
 import ./cards { Face, less }
 import ./figures { Figure }
 import ./game { Meld }
@@ -30,6 +31,8 @@ pub type Tells {
   // The ending that was named for their latest rejected meld, while that meld could still be made.
   pub readonly ending: Ending?,
 }
+
+pub Tells is Bytes
 
 pub fn Tells.new() -> Tells { Tells { held: [], collected: Set(), ending: none } }
 

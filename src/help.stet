@@ -22,7 +22,7 @@ pub const commands = """
   score               in a match (--deals N), show the score sheet
   next, n             in a match, start the next deal once this one is over
   rules               explain the game
-  quit, q             leave the game
+  quit, q             leave the game (start with --save FILE to come back to it)
   """
 
 const how_to_play = """
@@ -49,6 +49,9 @@ const how_to_play = """
   Start with --deals N for a match of up to 12 deals. You lead the odd ones, and
   your rival the even ones. It starts each deal remembering nothing. The most
   bars in all win the match.
+
+  Start with --save FILE to keep a game or a match in that file as you play.
+  Start with the same FILE to come back to it, even in the middle of a turn.
 
   A figure moves whoever stands in its places at the time. A card's picture shows
   what it does from home, with a dot for each dancer who stays put.

@@ -4,28 +4,85 @@ import ./commands
 import ./computer { Level }
 import ./help
 import ./matches { DealCount, Match, has_enough_seeds }
+import ./save_file { SaveError, SaveFile }
 
 // Dance Them Home: a card game of morris figures, against the computer.
 data Options {
-  rival: Level = :fool,  // who to play, from easiest to hardest
-  seed: Int?,            // the number of a deal to play again
-  deals: DealCount = 1,  // how many deals to play, as a match
-} where seed is not some(first) or has_enough_seeds(first, deals), "--seed is too large for --deals"
+  rival: Level?,      // who to play, from easiest to hardest (default: fool)
+  seed: Int?,         // the number of a deal to play again
+  deals: DealCount?,  // how many deals to play, as a match (default: 1)
+  save: cli.File?,    // keep the game in FILE, or resume the one that's there
+} where has_enough_seeds(seed else 0, deals else 1), "--seed is too large for --deals"
 
-Options is cli.Cli { rival as "--rival", seed as "--seed N", deals as "--deals N" }
+Options is cli.Cli {
+  rival as "--rival", seed as "--seed N", deals as "--deals N", save as "--save FILE"
+}
+
+// An option that differs from the saved game's, as that game would have it.
+data Clash { option: Literal, saved: Text }
 
 fn main() -> u8 {
   options = cli.read<Options>("dance-them-home") catch e { return cli.report(e) }
-  seed = options.seed else Random.below(1_000_000_000)
-  var conversation = Match(seed, options.rival, options.deals), input = io.stdin()
-
-  Console.print("DANCE THEM HOME (seed {seed})\n\n{help.welcome}")
-  for line in conversation.opening() { Console.print(line) }
-  while not conversation.is_over() {
-    typed = input.read_line()?.utf8_lossy() else "quit"
-    for line in conversation.respond(typed) { Console.print(line) }
-    if commands.is_quit(typed) { break }
+  play(options) catch e {
+    return match e {
+      Clash(clash) => refuse(2, options, "its game has {clash.option} {clash.saved}")
+      SaveError(:not_a_save) => refuse(1, options, "it's damaged, or isn't a saved game")
+      SaveError(:unreadable(error)) => refuse(1, options, "can't read it: {error.reason}")
+      SaveError(:not_saved(error)) => refuse(1, options, "can't save: {error.reason}")
+      io.Error(error) => fail error
+    }
   }
 
   0
+}
+
+fn refuse(exit_code: u8, options: Options, reason: LogLine) -> u8 {
+  file = options.save else panic("only a save file is refused")
+  io.report(exit_code, "dance-them-home: {file}: {reason}")
+}
+
+fn play(options: Options) {
+  var file = options.save.map(named => SaveFile.open(named.path()))
+  var game = sit_down(options, edit file), input = io.stdin()
+  while not game.is_over() {
+    typed = input.read_line()?.utf8_lossy() else "quit"
+    reply = game.respond(typed)
+    save_and_show(game, edit file, reply)
+    if commands.is_quit(typed) { break }
+  }
+}
+
+// Resumes the saved game, or else starts a new one.
+fn sit_down(options: Options, edit file: SaveFile?) -> Match {
+  if file?.game() is some(game) {
+    check_agrees(options, game)
+    for line in [title(game), "Resumed."] + game.opening() { Console.print(line) }
+    return game
+  }
+
+  seed = options.seed else Random.below(1_000_000_000)
+  game = Match(seed, options.rival else :fool, options.deals else 1)
+  save_and_show(game, edit file, [title(game), "", help.welcome] + game.opening())
+  game
+}
+
+fn check_agrees(options: Options, game: Match) {
+  if options.seed is some(seed) and seed != game.seed {
+    fail Clash { option: "--seed", saved: "{game.seed}" }
+  }
+
+  if options.rival is some(level) and level != game.level() {
+    fail Clash { option: "--rival", saved: game.level().name }
+  }
+
+  if options.deals is some(deals) and deals != game.deals {
+    fail Clash { option: "--deals", saved: "{game.deals}" }
+  }
+}
+
+fn title(game: Match) -> Text { "DANCE THEM HOME (seed {game.seed})" }
+
+fn save_and_show(game: Match, edit file: SaveFile?, lines: [Text]) {
+  if edit file is some(kept) { kept.keep(game) }
+  for line in lines { Console.print(line) }
 }

@@ -1,5 +1,4 @@
 import random
-import ./cards { Card }
 import ./clumsy
 import ./computer { Level }
 import ./hinted { play_by_hints }

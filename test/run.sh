@@ -20,3 +20,25 @@ cmp first second
 grep -q 'only be danced once' out
 grep -q "don't know that command" out
 grep -q 'You dance them home' out
+
+# Without --save, no file is made.
+test "$(ls -A | tr '\n' ' ')" = 'first moves odd out second '
+
+# The longest match, against the hardest rival, ends the same in one sitting or in twelve.
+{ cat moves; echo next; } > deal
+for deal in $(seq 12); do cat deal; done | "$PROGRAM" --seed 7 --rival squire --deals 12 > whole
+grep -q 'after 12 of 12 deals' whole
+for deal in $(seq 12); do
+  "$PROGRAM" --seed 7 --rival squire --deals 12 --save kept < deal > sitting
+done
+test "$(tail -n 15 whole)" = "$(tail -n 15 sitting)"
+
+# A folder, a pipe and a huge file aren't saved games.
+mkdir folder
+mkfifo pipe
+for name in folder pipe odd; do
+  code=0
+  "$PROGRAM" --save "$name" < /dev/null > out 2> errors || code=$?
+  test "$code" = 1
+  grep -q ": $name: " errors
+done

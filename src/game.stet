@@ -100,6 +100,7 @@ fn danced(melds: [Meld]) -> List<Card> {
 // A seed gives each player the same cards, whoever leads.
 pub fn Game.deal(seed: Int, leader: Player = :human) -> Game {
   claim result.hands[0].size == 7 and result.hands[1].size == 7 and result.discards.size == 1
+  claim result.outlasts_computers_turn()
   claim result.melds.is_empty() and result.turn == leader and result.phase == :drawing
 
   var stock = deck(), rng = random.new(seed)
@@ -370,6 +371,6 @@ pub fn View.score(self, player: Player) -> Int {
   @melds.sum(meld => if meld.owner == player { meld.dance.bars() } else { 0 })
 }
 
-spec fn hops_for(player: Player, meld: Meld) -> Int {
+pub spec fn hops_for(player: Player, meld: Meld) -> Int {
   if meld.owner == player { meld.dance.cards.sum(card => card.hops) } else { 0 }
 }

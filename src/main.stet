@@ -42,6 +42,9 @@ fn refuse(exit_code: u8, options: Options, reason: LogLine) -> u8 {
 }
 
 fn play(options: Options) {
+  // Replies are only printed by way of the function that saves first.
+  claim never uses Console except [sit_down, save_and_show]
+
   var file = options.save.map(named => SaveFile.open(named.path()))
   var game = sit_down(options, edit file), input = io.stdin()
   while not game.is_over() {
@@ -83,6 +86,10 @@ fn check_agrees(options: Options, game: Match) {
 fn title(game: Match) -> Text { "DANCE THEM HOME (seed {game.seed})" }
 
 fn save_and_show(game: Match, edit file: SaveFile?, lines: [Text]) {
+  claim before Console.print(_) {
+    old file is none or any SaveFile.keep(_, kept) returned _ { identical(kept, game) }
+  }
+
   if edit file is some(kept) { kept.keep(game) }
   for line in lines { Console.print(line) }
 }

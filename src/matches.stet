@@ -45,6 +45,19 @@ pub fn Match.opening(self) -> List<Text> {
 
 pub fn Match.respond(edit self, line: Str) -> List<Text> {
   proved require not @is_over()
+  claim @seed == old @seed and @deals == old @deals and @level() == (old self).level()
+
+  // No deal is scored until it's finished. Then it stays as it is until it's scored, once.
+  claim if not (old @deal).is_finished() { @earlier == old @earlier }
+  claim if (old @deal).is_finished() { identical(self, old self) or @follows(old self) }
+
+  // A deal that's under way only changes as a single game would, for the same line.
+  claim Session.respond.calls.size <= 1
+  claim before Session.respond(deal, typed) { identical(deal, old @deal) and typed == line }
+  claim every Session.respond(deal, _) returned _ { identical(@deal, deal) }
+  claim if not (old @deal).is_finished() and Session.respond never called {
+    identical(self, old self)
+  }
 
   if @deals == 1 { return @deal.respond(line) }
 
@@ -65,10 +78,30 @@ pub fn Match.respond(edit self, line: Str) -> List<Text> {
   }
 }
 
+// The deal that was on the table is on the sheet with its bars, and a fresh one is under way.
+spec fn Match.follows(self, before: Match) -> Bool {
+  before.is_scored_in(@earlier) and not @deal.is_finished() and @deal.remembers_nothing()
+}
+
+// The sheet has the earlier deals, and then the bars of the one on the table.
+spec fn Match.is_scored_in(self, sheet: [Score]) -> Bool {
+  sheet.last() is some(score)
+    and sheet == @earlier + [score]
+    and score.human == @deal.bars(:human)
+    and score.computer == @deal.bars(:computer)
+}
+
 const deal_is_over = "This deal is over. Type next."
 
 fn Match.next_deal(edit self) -> List<Text> {
   proved require @deal.is_finished() and @earlier.size + 1 < @deals
+  claim @follows(old self)
+
+  // Deal K has seed S+K-1, and the human leads the odd ones.
+  claim before Session.new(seed, _, first) {
+    number = (old @earlier).size + 2
+    seed == old @seed + number - 1 and (first == :human) == (number % 2 == 1)
+  }
 
   earlier = @finished()
   var deal = Session(@seed + earlier.size, @level(), leader(earlier.size + 1))
@@ -82,6 +115,8 @@ fn leader(deal_number: Int) -> Player {
 }
 
 fn Match.finished(self) -> List<Score> {
+  claim if @deal.is_finished() { @is_scored_in(result) } else { result == @earlier }
+
   if @deal.is_finished() { @earlier + [Score.of(@view())] } else { @earlier }
 }
 

@@ -34,6 +34,15 @@ pub fn SaveFile.game(self) -> Match? {
 
 // This fails if another run has saved since, so that an older game can't overwrite a later one.
 pub fn SaveFile.keep(edit self, game: Match) {
+  claim if succeeds {
+    any saves.encode(kept) returned encoded {
+      identical(kept, game)
+        and @seen.bytes == encoded
+        and (old @seen.bytes == encoded
+          or any Snapshot.replace_if_unchanged(_, _, written, _) returned _ { written == encoded })
+    }
+  }
+
   saved = saves.encode(game)
   if @seen.bytes == saved { return }
 

@@ -6,7 +6,7 @@ import ./commands { Mistake }
 import ./computer { Computer, Level, is_withholding }
 import ./dances { NotADance }
 import ./endings
-import ./game { Game, Meld, Move, Player, Refusal, View, spent }
+import ./game { Game, Meld, Move, Player, Refusal, View, hops_for, spent }
 import ./help
 import ./hints
 import ./narration
@@ -38,8 +38,17 @@ pub spec fn Session.is_back_with_human(self) -> Bool {
   @game.turn == :human or @game.phase == :over
 }
 
+pub spec fn Session.bars(self, player: Player) -> Int {
+  @game.melds.sum(meld => hops_for(player, meld)) / 4
+}
+
+pub spec fn Session.remembers_nothing(self) -> Bool { @computer.tells.is_blank() }
+
 // If the computer leads, call `computer_turn` before the human types anything.
 pub fn Session.new(seed: Int, level: Level, leader: Player = :human) -> Session {
+  claim result.remembers_nothing() and result.level() == level
+  claim result.game.turn == leader and result.game.outlasts_computers_turn()
+
   Session { game: Game.deal(seed, leader), computer: Computer(level) }
 }
 
@@ -52,6 +61,8 @@ pub fn Session.look(self) -> List<Text> { narration.whole_table(@view(), @rival(
 pub fn Session.respond(edit self, line: Str) -> List<Text> {
   proved require @is_back_with_human()
   claim @is_back_with_human()
+  claim @level() == (old self).level()
+  claim if (old self).is_finished() { identical(self, old self) }
 
   // Each line is obeyed once, and nothing else changes the game.
   claim Session.obey.calls.size == 1
@@ -75,6 +86,8 @@ pub fn Session.respond(edit self, line: Str) -> List<Text> {
 fn Session.obey(edit self, line: Str) -> List<Text> {
   proved require @is_back_with_human()
   claim @is_back_with_human()
+  claim @level() == (old self).level()
+  claim if (old self).is_finished() { identical(self, old self) }
   claim if fails or Session.play_watched failed _ { identical(@game, old @game) }
 
   // The move that's read is put to the rules, once, in the game as it stood.

@@ -36,6 +36,10 @@ pub Tells is Bytes
 
 pub fn Tells.new() -> Tells { Tells { held: [], collected: Set(), ending: none } }
 
+pub spec fn Tells.is_blank(self) -> Bool {
+  @held.is_empty() and @collected.is_empty() and @ending is none
+}
+
 // Two memories differ in nothing but that one of them has no ending.
 pub spec fn Tells.only_one_has_ending(self, other: Tells) -> Bool {
   (@ending is none or other.ending is none)

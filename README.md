@@ -9,6 +9,8 @@ win.
     tmp/main                   # play the Fool
     tmp/main --rival squire    # the foreman is harder, and the squire hardest
     tmp/main --seed 1          # play a deal again
+    tmp/main --deals 4         # play a match, of up to 12 deals
+    tmp/main --save game       # keep the game in a file, or come back to it
 
 ## Playing
 On your turn, `draw` or `take` the discard, then `lay` and `splice` as often as you can, and
@@ -39,9 +41,25 @@ The computer holds back what you seem to need: first the ending that was named f
 rejected meld, then cards that make a play with those it has seen, smallest play first, and then
 figures that you collect.
 
+## A match
+`--deals N` plays N deals, and the most bars in all win. You lead the odd deals, and your rival the
+even ones. It starts each deal remembering nothing. With seed S, deal K has the cards of
+`--seed` S+K-1. Each deal ends with the score sheet, and `next` starts another. `score` shows the
+sheet at any time.
+
+## Coming back
+`--save FILE` keeps a game or a match in FILE, from the start and before each reply. However you
+leave, the same option brings you back, even in the middle of a turn. The file supplies the seed,
+the rival and the number of deals. A finished game shows its ending again, so name another file, or
+remove that one, to start afresh.
+
+The program exits with 2 if an option differs from the file's, and with 1 if the file can't be read,
+is damaged or isn't a saved game. It also stops with 1 if saving fails, or if another run has saved
+to the file in the meantime. The file is left as it was. Without `--save`, no file is touched.
+
 ## What's proved
 The proofs start from a command that has been read, and stop short of what's printed. They don't
-rule out a panic.
+rule out a panic. Those about a deal hold whoever leads it, and after it's resumed.
 
 **Dances**
 - Every dance on the table brings all six dancers home on a whole number of bars. Once you've
@@ -82,9 +100,25 @@ rule out a panic.
   figure that it remembers you collecting is always rated as needed. Whether a card would complete a
   play for you, and of how many cards, is only tested.
 
+**Matches**
+- The scores behind the sheet are the bars of the finished deals, in order, each once. A finished
+  deal doesn't change, and no other is dealt until then. Adding them up is only tested.
+- A deal that's under way only changes as a single game would for the same line.
+- Each deal after the first has the next seed and the other leader, and the same rival, who
+  remembers nothing.
+
+**Saved games**
+- A save reads back as the match that was saved, with every card, every score and all that the
+  computer remembers. A good save with any one byte changed is refused.
+- With a save file open, a reply is only printed once the game has been written to it, or is what
+  the file last held. What a kill or a failing disk leaves in the file is only tested.
+
 ## What's checked at run time
-Each of the computer's moves goes through the same rules as yours, and an illegal one would stop the
-program.
+- Each of the computer's moves goes through the same rules as yours, and an illegal one would stop
+  the program.
+- A saved game is only resumed if every card is in one place, every dance comes home on a bar, and
+  you hold all that the computer remembers.
+- The program can't touch any file but the one that `--save` names, and a temporary one beside it.
 
 ## What's only tested
 - Reading commands, all that's printed, the verdict, the hints and the computer's strategy. Its
@@ -101,3 +135,8 @@ program.
   two figures.
 - That its moves, like its memory, are the same whichever of two look-alike cards you play. Whole
   games against the Fool are played both ways.
+- That each deal of a match gets the replies that it would get alone, and that the totals are those
+  of the printed tables, over whole matches.
+- That a match which is left and resumed after every line gets the same replies.
+- That a kill, a power cut or a failing disk at any step leaves the old save or the new, that a file
+  which is cut short is refused, and that two runs can't overwrite each other.

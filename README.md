@@ -104,8 +104,8 @@ rule out a panic. Those about a deal hold whoever leads it, and after it's resum
 - The scores behind the sheet are the bars of the finished deals, in order, each once. A finished
   deal doesn't change, and no other is dealt until then. Adding them up is only tested.
 - A deal that's under way only changes as a single game would for the same line.
-- Each deal after the first has the next seed and the other leader, and the same rival, who
-  remembers nothing.
+- Each deal after the first is started with the next seed, the other leader and the same rival, who
+  remembers nothing. That it gets the cards of that seed is only tested.
 
 **Saved games**
 - A save reads back as the match that was saved, with every card, every score and all that the
@@ -118,7 +118,7 @@ rule out a panic. Those about a deal hold whoever leads it, and after it's resum
   the program.
 - A saved game is only resumed if every card is in one place, every dance comes home on a bar, and
   you hold all that the computer remembers.
-- The program can't touch any file but the one that `--save` names, and a temporary one beside it.
+- The program can't touch any file but the one that `--save` names, and temporary ones beside it.
 
 ## What's only tested
 - Reading commands, all that's printed, the verdict, the hints and the computer's strategy. Its

@@ -45,6 +45,12 @@ fn play(options: Options) {
   // Replies are only printed by way of the function that saves first.
   claim never uses Console except [sit_down, save_and_show]
 
+  // What it's given to save is the game as the latest line left it.
+  claim before save_and_show(kept, _, _) {
+    Match.respond never called
+      or (last Match.respond(after, _) returned _ and identical(kept, after))
+  }
+
   var file = options.save.map(named => SaveFile.open(named.path()))
   var game = sit_down(options, edit file), input = io.stdin()
   while not game.is_over() {

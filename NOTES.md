@@ -1,5 +1,10 @@
 # Notes
 
+## Open questions
+- What should the rival make of a lay that's taken back? The ticket doesn't say. For now it has seen
+  those cards go back to your hand, and remembers them as it does a rejected meld's. A named ending
+  that lapsed with the lay stays lapsed.
+
 ## Rules that must always hold
 1. Every dance on the table, performed in order, brings all six dancers home on a whole number of
    bars, and any run of my cards that does so can be laid.
@@ -16,6 +21,8 @@
     however the program was stopped.
 11. A match's totals are the bars of its finished deals, each counted once.
 12. Every rule of a single game holds in each deal, whoever leads.
+13. After `undo`, the dances, the scores and my hand are exactly as they were before that lay.
+14. `undo` never takes back anything that my rival did, and never shows me a card that I hadn't seen.
 
 ## Other rules that a player would notice
 - The deck has 72 cards: eight figures, at one, two or three hops, in three copies each.
@@ -32,6 +39,12 @@
 - The rival's other unfinished dances have their gaps numbered, even once the game is over, and
   whether or not the cards for a steal are still to be had.
 - Playing the last card of a hand ends the turn, with no discard.
+- `undo` takes back your latest lay of this turn, even a finished or safe one, and then the one
+  before. A steal makes every lay before it stand, and so does the end of the turn. A splice that's
+  rejected or refused doesn't, and a lay after a steal can be taken back.
+- With nothing to take back, even before your draw, the reply is `There's no lay to take back.`
+- The computer remembers every card of a lay that you take back, on top of what else it has seen in
+  your hand. That isn't taking a figure, and it doesn't bring back a named ending.
 - A card that was just taken may be discarded again. The computer only takes one to play it.
 - A rejected meld costs nothing, but the computer remembers its cards. It doesn't see a `try`.
 - A splice is a rejected meld only when it's refused for not being a dance. Any other refusal shows
@@ -62,15 +75,17 @@
   A seed too large for that is a bad option. The title line always shows S.
 - The rival starts each deal remembering nothing. When it leads, its first turn is told once, before
   your table, and isn't told again when you resume.
-- Between deals, any move, `try` or `hint`, however mistyped its cards, gets `This deal is over.
-  Type next.` A line that's no command, such as `draw 2`, gets its usual reply, as do `help` and
-  `rules`. During a deal, `next` gets `Finish this deal first.`
+- Between deals, any move, `undo`, `try` or `hint`, however mistyped its cards, gets `This deal is
+  over. Type next.` A line that's no command, such as `draw 2` or `undo 2`, gets its usual reply, as
+  do `help` and `rules`. During a deal, `next` gets `Finish this deal first.`
 - Quitting a match shows the bars of the deal on the table, and then the score sheet. An unfinished
   deal isn't on the sheet. `score` and `next` aren't commands in a single game.
 - With `--save`, a new game is saved before anything is shown, and whatever a line changes is saved
   before its reply. A line that changes nothing, such as `quit`, writes nothing.
 - Resuming shows the title line, `Resumed.`, in a match the deal's opening line, and what `look`
   shows. A finished game shows the same, and exits with 0. Its file is kept.
+- Lays can still be taken back after resuming. A save from before there was an `undo` has no record
+  of them, so its lays stand.
 - A seed, rival or number of deals that differs from the file's exits with 2. A file that can't be
   read, or is empty, cut short, damaged or not a saved game, exits with 1. So does a failed save,
   and that line gets no reply. Each names the file on standard error, and leaves it as it was.

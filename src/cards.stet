@@ -85,7 +85,14 @@ pub fn remaining(hand: [Card], played: [Card]) -> List<Card>? {
 pub fn is_whole_deck(found: [Card]) -> Bool {
   claim result == every card: Card { found.count_of(card) == 1 }
 
-  remaining(deck(), found) is not none and remaining(found, deck()) is not none
+  are_same_cards(deck(), found)
+}
+
+// They may be in any order.
+pub fn are_same_cards(a: [Card], b: [Card]) -> Bool {
+  claim result == every card: Card { a.count_of(card) == b.count_of(card) }
+
+  remaining(a, b) is not none and remaining(b, a) is not none
 }
 
 // Takes one face away for each of `gone`, if there's one like it to take.

@@ -94,7 +94,7 @@ spec fn spend_alike(a: Move, a_melds: [Meld], b: Move, b_melds: [Meld]) -> Bool 
 
 spec fn moves_look_alike(a: Move, b: Move) -> Bool {
   match a {
-    :draw | :pick_up => a == b
+    :draw | :pick_up | :take_back => a == b
     :lay(run) => b is :lay(other) and runs_look_alike(run, other)
     :splice(at, run) =>
       b is :splice(other_at, other) and at == other_at and runs_look_alike(run, other)

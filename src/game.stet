@@ -1,6 +1,6 @@
 // The state of a game, and the moves that change it. Both players go through `Game.play`.
 import random
-import ./cards { Card, deck, is_whole_deck, remaining }
+import ./cards { Card, are_same_cards, deck, is_whole_deck, remaining }
 import ./dances { Dance, NotADance, dances_home }
 import ./splices { is_splice, is_woven_into }
 
@@ -23,6 +23,7 @@ pub type Move =
   | draw
   | pick_up
   | lay(List<Card>)
+  | take_back
   | splice(meld: Size, woven: List<Card>)
   | discard(Card)
 
@@ -34,6 +35,7 @@ pub type Refusal =
   | not_in_hand
   | no_such_dance
   | own_dance
+  | no_lay
 
 // The top of a pile is the end of its list.
 pub type Game {
@@ -43,6 +45,8 @@ pub type Game {
   pub readonly melds: List<Meld> = [],
   pub readonly turn: Player = :human,
   pub readonly phase: Phase = :drawing,
+  // The player's hand from before each lay that can still be taken back, with the latest last.
+  earlier_hands: List<List<Card>> = [],
 }
   // Every card is in exactly one hand, pile or meld.
   claim every card: Card {
@@ -55,6 +59,20 @@ pub type Game {
   }
   // A player who has to draw always can.
   claim if @phase == :drawing { not @stock.is_empty() }
+  // The lays that can be taken back are the player's own, from the turn that's under way.
+  claim @phase == :playing or @earlier_hands.is_empty()
+  claim lays_lead_to(@hands[Int(@turn)], @earlier_hands, @melds, @turn)
+
+// Each earlier hand is the next one plus a dance of the player's, and those are the last dances.
+spec fn lays_lead_to(hand: [Card], earlier: [List<Card>], melds: [Meld], player: Player) -> Bool {
+  had = earlier.last() else return true
+  meld = melds.last() else return false
+  meld.owner == player
+    and every card: Card {
+      had.count_of(card) == hand.count_of(card) + meld.dance.cards.count_of(card)
+    }
+    and lays_lead_to(had, earlier[..earlier.size - 1], melds[..melds.size - 1], player)
+}
 
 // A game as it's saved, which has to be checked before it's played.
 pub data SavedGame {
@@ -64,20 +82,33 @@ pub data SavedGame {
   melds: List<Meld>,
   turn: Player,
   phase: Phase,
+  earlier_hands: List<List<Card>> = [],
 }
 
 pub Game is StandIn {
   fn stand_in(self) -> SavedGame {
-    Game { stock, discards, hands, melds, turn, phase } = self
-    SavedGame { stock, discards, hands, melds, turn, phase }
+    Game { stock, discards, hands, melds, turn, phase, earlier_hands } = self
+    SavedGame { stock, discards, hands, melds, turn, phase, earlier_hands }
   }
 
   fn from_stand_in(take saved: SavedGame) -> Game? {
-    SavedGame { stock, discards, hands, melds, turn, phase } = take saved
+    SavedGame { stock, discards, hands, melds, turn, phase, earlier_hands } = take saved
     if not is_whole_deck(stock + discards + hands[0] + hands[1] + danced(melds)) { return none }
     if phase == :drawing and stock.is_empty() { return none }
-    Game { stock, discards, hands, melds, turn, phase }
+    if phase != :playing and not earlier_hands.is_empty() { return none }
+    if not can_retrace(hands[Int(turn)], earlier_hands, melds, turn) { return none }
+    Game { stock, discards, hands, melds, turn, phase, earlier_hands }
   }
+}
+
+fn can_retrace(hand: [Card], earlier: [List<Card>], melds: [Meld], player: Player) -> Bool {
+  claim result == lays_lead_to(hand, earlier, melds, player)
+
+  had = earlier.last() else return true
+  meld = melds.last() else return false
+  meld.owner == player
+    and are_same_cards(had, hand + meld.dance.cards)
+    and can_retrace(had, earlier[..earlier.size - 1], melds[..melds.size - 1], player)
 }
 
 fn danced(melds: [Meld]) -> List<Card> {
@@ -138,6 +169,7 @@ pub fn Game.play(edit self, move: Move) {
 
   claim if move is :discard(card) { succeeds == (old self).can_play([card]) }
   claim if move is :lay(run) { succeeds == (old self).can_lay(run) }
+  claim if move is :take_back { succeeds == ((old @earlier_hands).size > 0) }
   claim if move is :splice(at, woven) { succeeds == (old self).can_splice(at, woven) }
   claim if succeeds { changes_melds(move, old @turn, old @melds, @melds) }
   claim if succeeds { moves_cards(move, old self, self) }
@@ -160,12 +192,13 @@ pub fn Game.play(edit self, move: Move) {
   if @phase == :over { fail Refusal.game_over }
   is_draw = move is :draw | :pick_up
   if is_draw and @phase == :playing { fail Refusal.already_drawn }
-  if not is_draw and @phase == :drawing { fail Refusal.draw_first }
+  if not is_draw and move is not :take_back and @phase == :drawing { fail Refusal.draw_first }
 
   match move {
     :draw => @draw()
     :pick_up => @pick_up()
     :lay(run) => @lay(run)
+    :take_back => @take_back()
     :splice(at, woven) => @splice(at, woven)
     :discard(card) => @discard(card)
   }
@@ -194,17 +227,19 @@ spec fn Game.is_bad_meld(self, move: Move) -> Bool {
       and meld.owner != @turn
       and is_woven_into(meld.dance, woven)
       and not dances_home(woven)
-    :draw | :pick_up | :discard(_) => false
+    :draw | :pick_up | :take_back | :discard(_) => false
   }
 }
 
-// A lay adds one dance for the player, a splice replaces one, and the others stay as they are.
+// A lay adds one dance for the player, taking it back removes it, and a splice replaces one. The
+// others stay as they are.
 spec fn changes_melds(move: Move, player: Player, before: [Meld], after: [Meld]) -> Bool {
   match move {
     :lay(run) => after.last() is some(meld)
       and meld.owner == player
       and meld.dance.cards == run
       and after == before + [meld]
+    :take_back => before.last() is some(meld) and meld.owner == player and before == after + [meld]
     :splice(at, woven) => at < before.size
       and after.get(at) is some(meld)
       and meld.owner == player
@@ -217,7 +252,7 @@ spec fn changes_melds(move: Move, player: Player, before: [Meld], after: [Meld])
 // The cards that a move takes out of its player's hand.
 pub spec fn spent(move: Move, melds: [Meld]) -> [Card] {
   match move {
-    :draw | :pick_up => []
+    :draw | :pick_up | :take_back => []
     :lay(run) => run
     :splice(at, woven) => {
       meld = melds.get(at) else return []
@@ -233,7 +268,7 @@ spec fn Game.cards_kept(self, move: Move) -> Int {
 
 spec fn Game.ends_turn(self, move: Move) -> Bool {
   match move {
-    :draw | :pick_up => false
+    :draw | :pick_up | :take_back => false
     :lay(_) | :splice(_, _) => @cards_kept(move) == 0
     :discard(_) => true
   }
@@ -248,6 +283,12 @@ spec fn moves_cards(move: Move, before: Game, after: Game) -> Bool {
     :pick_up =>
       takes_top(before.discards, had, after.discards, hand) and after.stock == before.stock
     :lay(_) | :splice(_, _) => after.discards == before.discards and spends(move, before, after)
+    :take_back => after.stock == before.stock
+      and after.discards == before.discards
+      and before.melds.last() is some(meld)
+      and every card: Card {
+        hand.count_of(card) == had.count_of(card) + meld.dance.cards.count_of(card)
+      }
     :discard(card) => after.discards == before.discards + [card] and spends(move, before, after)
   }
 }
@@ -286,8 +327,13 @@ fn Game.pick_up(edit self) {
 fn Game.lay(edit self, run: [Card]) {
   rest = remaining(@hands[Int(@turn)], run) else fail Refusal.not_in_hand
   dance = Dance.of(run)
-  @hands[Int(@turn)] = rest
+  @earlier_hands.push(replace(edit @hands[Int(@turn)], rest))
   @melds.push(Meld { owner: @turn, dance })
+}
+
+fn Game.take_back(edit self) {
+  @hands[Int(@turn)] = @earlier_hands.pop() else fail Refusal.no_lay
+  @melds.truncate(@melds.size - 1)
 }
 
 fn Game.splice(edit self, at: Size, woven: [Card]) {
@@ -299,14 +345,17 @@ fn Game.splice(edit self, at: Size, woven: [Card]) {
   dance = splices.splice(meld.dance, woven)
   @hands[Int(@turn)] = rest
   @melds[at] = Meld { owner: @turn, dance }
+  @earlier_hands.clear()
 }
 
 fn Game.discard(edit self, card: Card) {
   @hands[Int(@turn)] = remaining(@hands[Int(@turn)], [card]) else fail Refusal.not_in_hand
   @discards.push(card)
+  @earlier_hands.clear()
 }
 
 fn Game.end_turn(edit self) {
+  @earlier_hands.clear()
   top_up(edit @hands[Int(@turn)], edit @stock)
   @turn = @turn.rival()
   @phase = if @stock.is_empty() { :over } else { :drawing }

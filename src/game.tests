@@ -1,5 +1,5 @@
 import ./dances { NotADance }
-import ./helpers { card_of, run_of }
+import ./helpers { card_of, finished_rounds, run_of }
 
 // A game in which the human has drawn, and all the other cards are in the stock.
 fn holding(hand: Str, melds: List<Meld> = []) -> Game {
@@ -88,4 +88,64 @@ test "a splice from the hand steals a rival's dance" {
   view = game.view(:human)
   expect (view.score(:human), view.score(:computer), view.hand) == (2, 0, run_of("middles/1"))
   expect game.play(:splice(0, woven)) fails :own_dance
+}
+
+test "lays are taken back from the latest, even if they're finished or safe" {
+  run = each("middles/1 middles/3", "half_rounds/1 half_rounds/3", finished_rounds)
+  start = holding("cross_over/3 {run} half_hey/2 cross_over/1")
+  var game = copy start
+  game.play(:lay(run_of("cross_over/1 cross_over/3")))
+  after_first = game
+  game.play(:lay(run_of(run).reversed()))
+
+  game.play(:take_back)
+  expect game == after_first
+  game.play(:take_back)
+  expect game == start
+  expect game.play(:take_back) fails :no_lay
+}
+
+test "a lay stands once its turn ends, by a discard or with the last card" {
+  var game = holding("middles/1 middles/3 half_hey/1 half_hey/3")
+  game.play(:lay(run_of("middles/1 middles/3")))
+  game.play(each(Move.discard(card_of("half_hey/1")), Move.lay(run_of("half_hey/1 half_hey/3"))))
+  for _ in 0..2 {
+    expect game.play(:take_back) fails :no_lay
+    game.play(:draw)
+    expect game.play(:take_back) fails :no_lay
+    game.play(:discard(game.view(game.turn).hand[0]))
+  }
+}
+
+test "a steal makes the lays before it stand, but not those after it" {
+  rivals = Meld { owner: :computer, dance: Dance.of(run_of("cross_over/1 cross_over/3")) }
+  var game = holding(
+    "circle_left/1 circle_left/3 middles/1 middles/3 half_hey/1 half_hey/3 middles/2",
+    [rivals],
+  )
+  game.play(:lay(run_of("middles/1 middles/3")))
+  game.play(:splice(0, run_of("cross_over/1 circle_left/1 cross_over/3 circle_left/3")))
+  after_steal = game
+  game.play(:lay(run_of("half_hey/1 half_hey/3")))
+  game.play(:take_back)
+  expect game == after_steal
+  expect game.play(:take_back) fails :no_lay
+}
+
+test "a saved game is refused if taking back would change the cards, or undo another turn" {
+  var game = holding("middles/1 middles/3 half_hey/2")
+  had = game.hands[0]
+  game.play(:lay(run_of("middles/1 middles/3")))
+  saved = game.stand_in()
+  expect Game.from_stand_in(saved) == game
+
+  for forged in [
+    SavedGame { ..saved, earlier_hands: [had + [game.stock[0]]] },
+    SavedGame { ..saved, earlier_hands: [had[1..]] },
+    SavedGame { ..saved, earlier_hands: [had, had] },
+    SavedGame { ..saved, melds: [Meld { ..game.melds[0], owner: :computer }] },
+    SavedGame { ..saved, phase: :drawing },
+  ] {
+    expect Game.from_stand_in(forged) is none
+  }
 }

@@ -20,6 +20,10 @@ pub fn move(mover: Player, made: Move, before: View, after: View, rival: Str) ->
       bars = after.melds[before.melds.size].dance.bars().with_noun("bar")
       show.announcement("{who} dance{s} them home in {bars}:", run)
     }
+    :take_back => {
+      run = before.melds[after.melds.size].dance.cards
+      show.announcement("{who} take{s} back dance {before.melds.size}:", run)
+    }
     :splice(at, woven) => {
       bars = after.melds[at].dance.bars()
       show.announcement("{who} steal{s} dance {at + 1}! It's now {bars} bars:", woven)
@@ -105,6 +109,7 @@ pub table refusal(reason: Refusal) -> Str {
   :not_in_hand   => "You don't hold those cards."
   :no_such_dance => "There's no such dance."
   :own_dance     => "That dance is yours already."
+  :no_lay        => "There's no lay to take back."
 }
 
 pub table bad_splice(problem: BadSplice) -> Str {

@@ -22,7 +22,7 @@ pub fn is_rejection(reply: [Text]) -> Bool { reply[0].starts_with("That's not a 
 pub fn Onlooker.watch(edit self, move: Move, before: View, reply: [Text]) {
   was_rejected = is_rejection(reply)
   from_hand = match move {
-    :draw | :pick_up => List<Card>()
+    :draw | :pick_up | :take_back => List<Card>()
     :lay(run) | :splice(_, run) => run.filter(card => before.hand.has(card))
     :discard(card) => [card]
   }
@@ -39,6 +39,9 @@ pub fn Onlooker.watch(edit self, move: Move, before: View, reply: [Text]) {
     :pick_up => if before.top_discard is some(top) {
       @seen.increment(first_copy(top))
       @collects[top.figure] = true
+    }
+    :take_back => for card in before.melds[before.melds.size - 1].dance.cards {
+      @seen.increment(first_copy(card))
     }
     :lay(_) | :splice(_, _) => {
       for card in put_in {

@@ -2,6 +2,7 @@ import random
 import ./clumsy
 import ./computer { Level }
 import ./hinted { play_by_hints }
+import ./old_saves
 
 test "a match that's saved and read back after every line goes on as one that never was" {
   set_time_limit(120s)
@@ -66,4 +67,13 @@ test "a changed save with a good checksum is refused, or is a game that can go o
   }
 
   expect refused > state.size * 9 / 10
+}
+
+test "a save from before lays could be taken back goes on as it did" {
+  var unbroken = Match(9, :fool, 2)
+  var resumed = decode(old_saves.before_undo()) else panic("it opens")
+  for line in ["draw", "lay a g", "lay b c"] { _ = unbroken.respond(line) }
+  expect resumed.opening() == unbroken.opening()
+  expect resumed.respond("x a") == unbroken.respond("x a")
+  expect resumed == unbroken
 }

@@ -157,12 +157,14 @@ fn Session.play_watched(edit self, move: Move) {
   claim before Game.play(played, made) { identical(played, old @game) and made == move }
   claim every Game.play(played, _) returned _ { identical(@game, played) }
 
-  // It remembers a card that's taken, and forgets one for each like it that leaves the hand.
+  // It remembers a card that's taken or taken back, and forgets one for each like it that leaves
+  // the hand.
   claim if succeeds {
     every face: Face {
       taken = move is :pick_up and (old @game).top_discard() is some(top) and top.face() == face
       gone = copies(spent(move, old @game.melds), face)
-      @remembered(face) == max((old self).remembered(face) - gone, 0) + Int(taken)
+      back = copies(taken_back(move, old @game.melds), face)
+      @remembered(face) == max((old self).remembered(face) - gone, 0) + Int(taken) + back
     }
   }
 
@@ -204,6 +206,10 @@ fn Session.play_watched(edit self, move: Move) {
   }
 
   @computer.tells.note(sightings.accepted(move, before))
+}
+
+spec fn taken_back(move: Move, melds: [Meld]) -> [Card] {
+  if move is :take_back and melds.last() is some(meld) { meld.dance.cards } else { [] }
 }
 
 spec fn belongs_to(ending: Ending, move: Move, melds: [Meld]) -> Bool {

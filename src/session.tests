@@ -232,7 +232,7 @@ fn legal_ending(move: Move, melds: [Meld]) -> Card? {
     :splice(at, woven) => melds[at].owner == :computer
       and not woven.has(card)
       and is_accepted(melds[at].dance, woven + [card])
-    :draw | :pick_up | :discard(_) => false
+    :draw | :pick_up | :take_back | :discard(_) => false
   })
 }
 

@@ -9,6 +9,7 @@ pub type Sighting =
   | drew(passed_over: Face?)
   | took(Face)
   | played(List<Face>, stolen: Size?)
+  | took_back(List<Face>)
   | showed(List<Face>, Ending?)  // in a meld that was rejected
   | discarded(Face)
 
@@ -26,6 +27,7 @@ pub fn accepted(move: Move, before: View) -> Sighting {
     :draw => :drew(top)
     :pick_up => :took(top else panic("a card was picked up"))
     :lay(_) | :splice(_, _) => :played(from_hand(move, before), target(move))
+    :take_back => :took_back(faces(before.melds[before.melds.size - 1].dance.cards))
     :discard(card) => :discarded(card.face())
   }
 }
@@ -40,7 +42,7 @@ fn named_ending(move: Move, before: View) -> Face? {
   match move {
     :lay(run) => endings.of_lay(run)
     :splice(at, woven) => endings.of_splice(before.melds[at].dance, woven)
-    :draw | :pick_up | :discard(_) => none
+    :draw | :pick_up | :take_back | :discard(_) => none
   }
 }
 
@@ -56,7 +58,7 @@ fn from_hand(move: Move, before: View) -> List<Face> {
   }
 
   match move {
-    :draw | :pick_up => []
+    :draw | :pick_up | :take_back => []
     :lay(run) => faces(run)
     :splice(at, woven) => less(faces(woven), faces(before.melds[at].dance.cards))
     :discard(card) => [card.face()]

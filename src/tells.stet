@@ -69,6 +69,7 @@ pub fn Tells.note(edit self, sighting: Sighting) {
         @ending = none
       }
     }
+    :took_back(returned) => @held.extend(returned)
     :showed(shown, ending) => {
       // A card that looks like one that was seen before may be that same card.
       @held.append(less(shown, @held))

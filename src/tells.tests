@@ -128,3 +128,12 @@ test "however many cards were shown, each card that would mend their meld is nee
 
   expect mended >= 15
 }
+
+test "a lay that's taken back is remembered, on top of any look-alike that was seen" {
+  var tells = Tells()
+  tells.note(:took(face_of("middles/1")))
+  tells.note(:played(faces_of("middles/1 middles/3"), none))
+  tells.note(:showed(faces_of("middles/3"), none))
+  tells.note(:took_back(faces_of("middles/1 middles/3")))
+  expect tells.held == faces_of("middles/3 middles/1 middles/3")
+}

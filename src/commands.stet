@@ -36,6 +36,7 @@ pub fn parse(line: Str, view: View) -> Command {
     ["draw" | "d"] => :move(:draw)
     ["take" | "t"] => :move(:pick_up)
     ["lay" | "l" | "meld", ..] => :move(:lay(parse_run(words[1..], view.hand)))
+    ["undo" | "u"] => :move(:take_back)
     ["splice" | "s", ..] => {
       (at, woven) = parse_splice(words[1..], view)
       :move(:splice(at, woven))

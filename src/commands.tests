@@ -32,7 +32,7 @@ test "the lines that end the program are those that are read as quit" {
 }
 
 test "mistakes" {
-  expect typed(each("caper", "draw 2")) fails :unknown_command
+  expect typed(each("caper", "draw 2", "undo 2", "u a")) fails :unknown_command
   expect typed(each("lay", "try")) fails :no_cards
   expect typed(each("lay a d", "lay 1", "lay é", "x z", "splice 1 é0")) fails :no_such_card
   expect typed(each("lay a b a", "splice 1 a0 a1")) fails :repeated_card

@@ -13,6 +13,7 @@ pub const commands = """
   draw, d             draw from the stock
   take, t             take the top discard
   lay c a f, l caf    lay those cards as a dance, in that order
+  undo, u             take back your latest lay of this turn
   splice 2 c0 f1, s   steal dance 2, with card c in gap (0) and f in gap (1)
   try c a f           rehearse a run in private, or a splice: try 2 c0 f1
                       (before you draw, h stands for the top discard)
@@ -43,8 +44,12 @@ const how_to_play = """
   A dance of four bars or more is finished, and can't be stolen.
   A dance of only Half Rounds can't be stolen. It's marked (safe).
 
+  Type undo to take back your latest lay of this turn, and again for the one
+  before. A draw or a take stands. So does a steal, with every lay before it.
+
   Your rival watches what you take, and any meld that's rejected, and holds back
-  the discards that you seem to need. It doesn't see what you try.
+  the discards that you seem to need. It doesn't see what you try, but it does
+  remember the cards of a lay that you take back.
 
   Start with --deals N for a match of up to 12 deals. You lead the odd ones, and
   your rival the even ones. It starts each deal remembering nothing. The most

@@ -243,6 +243,10 @@ test "help and rules explain matches and saving" with scenarios {
   expect printed.contains("--deals N") and printed.contains("--save FILE")
 }
 
+test "help and rules explain undo" with scenarios {
+  expect transcript("--seed 1", each("help", "rules")).contains("take back your latest lay")
+}
+
 fn as_printed(lines: [Text]) -> Text { lines.map(line => "{line}\n").join("") }
 
 // It gave this exit code, named the file, and showed nothing.

@@ -144,3 +144,23 @@ test "each deal of a long match plays as it would alone, and is counted once" {
     expect playing.is_over() == (number == deals)
   }
 }
+
+test "between deals undo is too late, and the next deal has nothing to take back" {
+  var playing = Match(1, :fool, 2)
+  while playing.view().phase != :over {
+    for line in ["draw", "x a"] { _ = playing.respond(line) }
+  }
+
+  expect playing.respond(each("undo", "u")) == ["This deal is over. Type next."]
+  expect playing.respond("undo 2") == ["I don't know that command. Type help for a list."]
+  _ = playing.respond("next")
+  before = playing
+  expect playing.respond("undo") == ["There's no lay to take back."]
+  expect playing == before
+}
+
+test "in a match, score and next don't get in the way of undo" {
+  var playing = Match(4, :fool, 2)
+  for line in ["draw", "lay e h", "score", "next"] { _ = playing.respond(line) }
+  expect playing.respond("undo")[0] == "You take back dance 1: Circle Right/1, Circle Left/3"
+}

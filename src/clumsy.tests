@@ -19,6 +19,14 @@ pub fn next_line(view: View, edit rng: random.Rng) -> Text {
   }
 }
 
+// The same player, who also lays in haste before looking for a steal, and types undo whether or not
+// there's a lay to take back.
+pub fn next_line_or_undo(view: View, edit rng: random.Rng) -> Text {
+  if rng.below(4) == 0 { return "undo" }
+  hasty = hints.hint(View { ..view, melds: [] })
+  if hasty.strip_prefix("Hint: ") is some(line) { line } else { next_line(view, edit rng) }
+}
+
 // A lay, or a splice into any dance on the table.
 pub fn any_meld(view: View, edit rng: random.Rng, most: Size = 3) -> Text {
   letters = some_letters(view, edit rng, most)

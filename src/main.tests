@@ -277,6 +277,18 @@ test "a game that's killed in mid-turn resumes, with what the computer saw" with
   })
 }
 
+test "lays can be taken back after resuming, and stay taken back" with scenarios {
+  var expected = Match(9, :fool, 1)
+  _ = expected.respond("draw")
+  scenarios.run(main, autostart: false, () => {
+    _ = run_command("--seed 9 --save g", input: "draw\nlay b c\nlay c d\n")
+    expect run_command("--save g", input: "undo\n").stdout.contains("You take back dance 2: ")
+    expect run_command("--save g", input: "u\n").stdout.contains("You take back dance 1: ")
+    expect run_command("--save g", input: "undo\n").stdout
+      .contains("{as_printed(expected.opening())}There's no lay to take back.\n")
+  })
+}
+
 test "a match that's left after every line gets the same replies" with scenarios {
   set_time_limit(120s)
   scenarios.run(main, autostart: false, () => {

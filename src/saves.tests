@@ -6,14 +6,21 @@ import ./old_saves
 
 test "a match that's saved and read back after every line goes on as one that never was" {
   set_time_limit(120s)
-  (seed, level) = (each(0..3), each(Level.all))
+  (seed, level, undoes) = (each(0..3), each(Level.all), each(false, true))
   var unbroken = Match(seed, level, 2), rng = random.new(seed), saved = encode(unbroken)
   while not unbroken.is_over() {
     var resumed = decode(saved) else panic("it reads back")
     expect resumed == unbroken
 
     view = unbroken.view()
-    line = if view.phase == :over { "next" } else { clumsy.next_line(view, edit rng) }
+    line = if view.phase == :over {
+      "next"
+    } else if undoes {
+      clumsy.next_line_or_undo(view, edit rng)
+    } else {
+      clumsy.next_line(view, edit rng)
+    }
+
     expect resumed.respond(line) == unbroken.respond(line)
     saved = encode(resumed)
   }

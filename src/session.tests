@@ -534,3 +534,58 @@ test "in whole games, the ending that was named is kept before any other card, u
 
   expect lays >= 20 and steals >= 20
 }
+
+test "in whole games, undo brings back the table from before the lay, and its cards are remembered" {
+  set_time_limit(120s)
+  leader = each(Player.all)
+  var undone = 0, under_another = 0, stood_by_steal = 0
+  for seed in 0..20 {
+    var session = led_by(leader, seed), onlooker = Onlooker {}, rng = random.new(seed)
+    var before_lays = List<Game>()
+    while not session.is_finished() {
+      (before, view) = (session.game, session.view())
+      line = clumsy.next_line_or_undo(view, edit rng)
+      reply = session.respond(line)
+      if line == "undo" {
+        under_another += Int(before_lays.size > 1)
+        expect (reply == [nothing_to_take_back]) == before_lays.is_empty()
+        expect session.game == (before_lays.pop() else before)
+      } else if reply.any(said => said.starts_with("===")) {
+        before_lays.clear()
+      } else if reply[0].starts_with("You steal") {
+        stood_by_steal += before_lays.size
+        before_lays.clear()
+      } else if reply[0].starts_with("You dance") {
+        before_lays.push(before)
+      }
+
+      if session.game == before and not is_rejection(reply) { continue }
+      :move(move) = commands.parse(line, view) else panic("it was a move")
+      onlooker.watch(move, view, reply)
+      if move != :take_back { continue }
+
+      undone += 1
+      for card in session.game.view(:computer).hand {
+        expect session.computer.tells.need(card.face(), session.game.melds)
+          == onlooker.need(card, session.game.melds)
+      }
+    }
+  }
+
+  expect undone >= 20 and under_another >= 2 and stood_by_steal >= 2
+}
+
+test "undo doesn't make the computer forget a meld that was rejected after the lay" {
+  var session = after_typing(9, ["draw", "lay b c", "lay a e"])
+  seen = session.computer.tells
+  _ = session.respond("undo")
+  expect session.computer.tells.held == seen.held + faces(session.view().hand[1..3])
+  expect seen.held.size == 2 and session.computer.tells.ending == seen.ending
+}
+
+test "an ending that lapsed with a lay stays lapsed when the lay is taken back" {
+  var session = after_typing(9, ["draw", "lay b"])
+  expect session.computer.tells.ending is not none
+  for line in ["lay b c", "undo"] { _ = session.respond(line) }
+  expect session.computer.tells.ending is none
+}

@@ -1,5 +1,6 @@
 // These tests run the real main on a simulated machine.
 import server/scenarios { CommandResult, read_file_bytes, run_command, write_file }
+import ./old_saves
 
 fn transcript(arguments: Str, input: Str) -> Text {
   var printed = ""
@@ -286,6 +287,19 @@ test "lays can be taken back after resuming, and stay taken back" with scenarios
     expect run_command("--save g", input: "u\n").stdout.contains("You take back dance 1: ")
     expect run_command("--save g", input: "undo\n").stdout
       .contains("{as_printed(expected.opening())}There's no lay to take back.\n")
+  })
+}
+
+test "an older save's lays stand, and it's only rewritten by a line that changes it"
+    with scenarios {
+  scenarios.run(main, autostart: false, () => {
+    write_file("g", old_saves.before_undo())
+    printed = run_command("--save g", input: "look\nundo\n").stdout
+    expect printed.contains("You have 1 bar") and printed.contains("There's no lay to take back.")
+    expect read_file_bytes("g") == old_saves.before_undo()
+
+    _ = run_command("--save g", input: "lay c d\n")
+    expect run_command("--save g", input: "undo\n").stdout.contains("You take back dance 2: ")
   })
 }
 

@@ -35,17 +35,20 @@ pub fn SaveFile.game(self) -> Match? {
 // This fails if another run has saved since, so that an older game can't overwrite a later one.
 pub fn SaveFile.keep(edit self, game: Match) {
   claim if succeeds {
-    any saves.encode(kept) returned encoded {
-      identical(kept, game)
-        and @seen.bytes == encoded
-        and (old @seen.bytes == encoded
-          or any Snapshot.replace_if_unchanged(_, _, written, _) returned _ { written == encoded })
-    }
+    (old @seen.bytes is some(had)
+        and @seen.bytes == had
+        and any saves.decode(decoded) returned some(held) { decoded == had and held == game })
+      or any saves.encode(kept) returned encoded {
+        identical(kept, game)
+          and @seen.bytes == encoded
+          and any Snapshot.replace_if_unchanged(_, _, written, _) returned _ { written == encoded }
+      }
   }
 
-  saved = saves.encode(game)
-  if @seen.bytes == saved { return }
+  // This compares games, since an earlier release wrote the same game as other bytes.
+  if @seen.bytes is some(had) and saves.decode(had) == game { return }
 
+  saved = saves.encode(game)
   @seen.replace_if_unchanged(@path, saved) catch e {
     if e.reason != :changed { @take_back(saved) }
     fail SaveError.not_saved(e)

@@ -174,6 +174,7 @@ pub fn Game.play(edit self, move: Move) {
   claim if succeeds { changes_melds(move, old @turn, old @melds, @melds) }
   claim if succeeds { moves_cards(move, old self, self) }
   claim if succeeds { passes_turn(move, old self, self) }
+  claim if succeeds { tracks_lays(move, old self, self) }
 
   // A meld that isn't a dance is rejected as that, with the whole run, so that it can be shown.
   claim (fails NotADance { .. }) == (old self).is_bad_meld(move)
@@ -312,19 +313,49 @@ spec fn passes_turn(move: Move, before: Game, after: Game) -> Bool {
   after.turn != before.turn and after.phase == if after.stock.size == 0 { :over } else { :drawing }
 }
 
+// A lay that doesn't end the turn can be taken back, for the hand that it was made from. Any other
+// move makes every lay stand.
+spec fn tracks_lays(move: Move, before: Game, after: Game) -> Bool {
+  match move {
+    :lay(_) if not before.ends_turn(move) =>
+      after.earlier_hands == before.earlier_hands + [before.hands[Int(before.turn)]]
+    :take_back => before.earlier_hands == after.earlier_hands + [after.hands[Int(before.turn)]]
+    :draw | :pick_up | :lay(_) | :splice(_, _) | :discard(_) => after.earlier_hands.is_empty()
+  }
+}
+
+// Taking back a lay leaves the whole game as it was, so the lay before it can be taken back in the
+// same way. No game runs this code.
+pub fn taking_back_undoes_a_lay(edit game: Game, run: [Card]) -> ProofOnly<Bool> fails nothing {
+  claim result
+
+  before = game
+  game.play(:lay(run)) catch _ { return proof_only(true) }
+  if game.turn != before.turn { return proof_only(true) }
+
+  game.play(:take_back) catch _ { return proof_only(false) }
+  proof_only(identical(game, before))
+}
+
 fn Game.draw(edit self) {
+  proved require @phase == :drawing
+
   card = @stock.pop() else panic("the game ends when the stock runs out")
   @hands[Int(@turn)].push(card)
   @phase = :playing
 }
 
 fn Game.pick_up(edit self) {
+  proved require @phase == :drawing
+
   card = @discards.pop() else fail Refusal.no_discard
   @hands[Int(@turn)].push(card)
   @phase = :playing
 }
 
 fn Game.lay(edit self, run: [Card]) {
+  proved require @phase == :playing
+
   rest = remaining(@hands[Int(@turn)], run) else fail Refusal.not_in_hand
   dance = Dance.of(run)
   @earlier_hands.push(replace(edit @hands[Int(@turn)], rest))

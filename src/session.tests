@@ -535,7 +535,7 @@ test "in whole games, the ending that was named is kept before any other card, u
   expect lays >= 20 and steals >= 20
 }
 
-test "in whole games, undo brings back the table from before the lay, and its cards are remembered" {
+test "in whole games, undo restores the table from before the lay, whose cards are remembered" {
   set_time_limit(120s)
   leader = each(Player.all)
   var undone = 0, under_another = 0, stood_by_steal = 0

@@ -21,6 +21,12 @@ grep -q 'only be danced once' out
 grep -q "don't know that command" out
 grep -q 'You dance them home' out
 
+# A lay can be made and taken back any number of times.
+{ echo draw; for again in $(seq 20000); do printf 'lay acfgbdh\nundo\n'; done; } |
+  "$PROGRAM" --seed 4 > out
+test "$(grep -c '^You take back dance 1: ' out)" = 20000
+tail -n 1 out | grep -q 'You have 0 bars'
+
 # Without --save, no file is made.
 test "$(ls -A | tr '\n' ' ')" = 'first moves odd out second '
 

@@ -22,7 +22,8 @@
 11. A match's totals are the bars of its finished deals, each counted once.
 12. Every rule of a single game holds in each deal, whoever leads.
 13. After `undo`, the dances, the scores and my hand are exactly as they were before that lay.
-14. `undo` never takes back anything that my rival did, and never shows me a card that I hadn't seen.
+14. `undo` never takes back anything that my rival did, and never shows me a card that I hadn't
+    seen.
 
 ## Other rules that a player would notice
 - The deck has 72 cards: eight figures, at one, two or three hops, in three copies each.

@@ -32,6 +32,10 @@ With `--seed 1`, type `draw` and then `lay c f`:
 
 You hold that card, so `lay c f e` scores a bar.
 
+`undo`, or `u`, takes back your latest lay of this turn, and another takes back the one before. Its
+cards return to your hand with the letters that they had, though your rival remembers seeing them.
+A draw or a take stands. So does a steal, with every lay before it, and a turn that has ended.
+
 Your rival's dances are shown with their gaps numbered, and a splice names the dance, then each
 card with its gap. The cards that you add can't be a dance by themselves. A dance of four bars or
 more is finished, and can't be stolen. Nor can one of only Half Rounds, which is marked `(safe)` and
@@ -67,8 +71,16 @@ rule out a panic. Those about a deal hold whoever leads it, and after it's resum
 - A lay or splice that you could otherwise make, but that isn't a dance, is rejected with its whole
   run. The dancers found out of place in a run are exactly those who are, with where each ended up.
 - A splice is accepted exactly when it follows the rules above and keeps the old figures in order.
-  It gives that dance to its player, and no other move changes a dance that's been laid.
+  It gives that dance to its player. No other move changes a dance that's been laid, except that a
+  lay can be taken back.
 - No splice is accepted into a dance of only Half Rounds.
+
+**Taking back a lay**
+- `undo` is accepted exactly when you've a lay of this turn on the table, with no steal since. It
+  takes back the latest, and leaves the dances, the scores and the order of your hand as they were
+  before that lay. A lay in a save from before there was an `undo` doesn't count.
+- It only removes a dance of your own, and only gives you that dance's cards. The stock, the
+  discards and your rival's hand don't change, and your turn goes on.
 
 **Cards and turns**
 - Every card is in exactly one hand, pile or dance, from the deal of seven each to the end.
@@ -90,8 +102,9 @@ rule out a panic. Those about a deal hold whoever leads it, and after it's resum
   look alike, and are both accepted, both rejected or both refused, it learns the same from each.
   Which gaps the cards of a rejected splice went into can decide whether it remembers an ending, and
   nothing else.
-- It remembers the cards that you take or show in a rejected meld, until cards like them leave your
-  hand, and you really hold all that it remembers. It learns nothing from a rehearsal or a hint.
+- It remembers the cards that you take, take back or show in a rejected meld, until cards like them
+  leave your hand, and you really hold all that it remembers. It learns nothing from a rehearsal or
+  a hint.
 - It remembers the ending that's worked out for your latest rejected meld, or that there was none.
   It keeps that until a card like one that you put in leaves your hand, or you steal the dance that
   the meld was for. That this ending is the right one, and the one printed, is only tested.
@@ -108,16 +121,16 @@ rule out a panic. Those about a deal hold whoever leads it, and after it's resum
   remembers nothing. That it gets the cards of that seed is only tested.
 
 **Saved games**
-- A save reads back as the match that was saved, with every card, every score and all that the
-  computer remembers. A good save with any one byte changed is refused.
+- A save reads back as the match that was saved, with every card, every score, the lays that can be
+  taken back and all that the computer remembers. A good save with any one byte changed is refused.
 - With a save file open, a reply is only printed once the game has been written to it, or is what
   the file last held. What a kill or a failing disk leaves in the file is only tested.
 
 ## What's checked at run time
 - Each of the computer's moves goes through the same rules as yours, and an illegal one would stop
   the program.
-- A saved game is only resumed if every card is in one place, every dance comes home on a bar, and
-  you hold all that the computer remembers.
+- A saved game is only resumed if every card is in one place, every dance comes home on a bar, you
+  hold all that the computer remembers, and `undo` could only return the cards of your own dances.
 - The program can't touch any file but the one that `--save` names, and temporary ones beside it.
 
 ## What's only tested
@@ -138,5 +151,6 @@ rule out a panic. Those about a deal hold whoever leads it, and after it's resum
 - That each deal of a match gets the replies that it would get alone, and that the totals are those
   of the printed tables, over whole matches.
 - That a match which is left and resumed after every line gets the same replies.
+- That a save from before there was an `undo` still opens, with its lays standing.
 - That a kill, a power cut or a failing disk at any step leaves the old save or the new, that a file
   which is cut short is refused, and that two runs can't overwrite each other.

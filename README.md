@@ -62,17 +62,18 @@ is damaged or isn't a saved game. It also stops with 1 if saving fails, or if an
 to the file in the meantime. The file is left as it was. Without `--save`, no file is touched.
 
 ## What's proved
-The proofs start from a command that has been read, and stop short of what's printed. They don't
-rule out a panic. Those about a deal hold whoever leads it, and after it's resumed.
+The proofs cover what a move does once it reaches the deal. Reading your line, passing it to the
+deal and printing the reply are only tested. The proofs don't rule out a crash. Those about a deal
+hold whoever leads it, and after it's resumed.
 
 **Dances**
 - Every dance on the table brings all six dancers home on a whole number of bars. Once you've
   drawn, any run of your cards that does so can be laid.
-- A lay or splice that you could otherwise make, but that isn't a dance, is rejected with its whole
-  run. The dancers found out of place in a run are exactly those who are, with where each ended up.
-- A splice is accepted exactly when it follows the rules above and keeps the old figures in order.
-  It gives that dance to its player. No other move changes a dance that's been laid, except that a
-  lay can be taken back.
+- A lay or splice that you could otherwise make is rejected if it isn't a dance. For any run, the
+  game works out exactly who ends up out of place, and where.
+- Once you've drawn, a splice of your cards is accepted exactly when it turns your rival's
+  unfinished dance into a longer one, with the old figures in order, and your cards aren't a dance
+  by themselves. The dance is then yours. Only a splice or `undo` changes a dance that's been laid.
 - No splice is accepted into a dance of only Half Rounds.
 
 **Taking back a lay**
@@ -88,43 +89,46 @@ rule out a panic. Those about a deal hold whoever leads it, and after it's resum
   card that you hold can be discarded, and goes on top of the discards. No move touches the other
   hand.
 - The turn passes exactly when you discard or play your last card. Your hand is then filled to seven
-  from the top of the stock, as far as it goes. The game ends exactly when a turn ends with the stock
-  empty, and no move is accepted after that.
+  from the top of the stock, as far as it goes. The game ends exactly when a turn ends with the
+  stock empty, and no move is accepted after that.
 - A refused move leaves the cards and the turn as they were.
 - A player's score is the number of bars in the dances that they own.
-- If the game judges that a turn can't be your last, you get another, whatever either of you plays.
-  Printing the warning otherwise is only tested.
+- If the game sees no need to warn you that a turn could be your last, you get another, whatever
+  either of you plays.
 
 **The computer**
 - Each of its moves is chosen from its memory and its view of the game, and that view doesn't depend
   on the cards in your hand or the stock. You can never move on its turn.
-- It only remembers what could be seen across the table. If two moves look alike, on tables that
-  look alike, and are both accepted, both rejected or both refused, it learns the same from each.
-  Which gaps the cards of a rejected splice went into can decide whether it remembers an ending, and
-  nothing else.
+- It only remembers what could be seen across the table: the faces of the cards in your move, the
+  dances, the top discard, and how the move turned out. It also sees which gaps you used in a
+  rejected splice, and those can change the ending that it remembers.
 - It remembers the cards that you take, take back or show in a rejected meld, until cards like them
   leave your hand, and you really hold all that it remembers. It learns nothing from a rehearsal or
   a hint.
 - It remembers the ending that's worked out for your latest rejected meld, or that there was none.
-  It keeps that until a card like one that you put in leaves your hand, or you steal the dance that
-  the meld was for. That this ending is the right one, and the one printed, is only tested.
+  It keeps that until you steal the dance that the meld was for, or a card like one of yours in that
+  meld leaves your hand, even in a lay that you then take back. That this ending is the right one,
+  and the one printed, is only tested.
 - It never discards a card that it rates as more needed than one that it keeps. A card like the
   ending that it remembers is rated above all others, and a smaller play above a larger one. A
-  figure that it remembers you collecting is always rated as needed. Whether a card would complete a
-  play for you, and of how many cards, is only tested.
+  figure that it remembers you collecting is always rated as needed. Noticing which figures you
+  collect, and finding the smallest play that a card would give you, are only tested.
 
 **Matches**
-- The scores behind the sheet are the bars of the finished deals, in order, each once. A finished
-  deal doesn't change, and no other is dealt until then. Adding them up is only tested.
-- A deal that's under way only changes as a single game would for the same line.
+- The sheet's scores are the bars of the finished deals, in order, each once. Adding them up is only
+  tested.
+- A deal that's under way only changes as a single game would for the same line. The next isn't
+  dealt until it's finished, and a finished deal doesn't change.
 - Each deal after the first is started with the next seed, the other leader and the same rival, who
   remembers nothing. That it gets the cards of that seed is only tested.
 
 **Saved games**
 - A save reads back as the match that was saved, with every card, every score, the lays that can be
-  taken back and all that the computer remembers. A good save with any one byte changed is refused.
-- With a save file open, a reply is only printed once the game has been written to it, or is what
-  the file last held. What a kill or a failing disk leaves in the file is only tested.
+  taken back and all that the computer remembers. That `--save` then resumes that match is only
+  tested.
+- A good save with any one byte changed is refused.
+- With a save file open, whatever a line changes is written to it before the reply is printed. What
+  a kill or a failing disk leaves in the file is only tested.
 
 ## What's checked at run time
 - Each of the computer's moves goes through the same rules as yours, and an illegal one would stop

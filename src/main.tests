@@ -184,6 +184,32 @@ test "an ending lapses with the next rejected meld, or when a card of its own le
   expect fools_ending(242, ["draw", "lay a b c e g", "x a"])[1] == "The Fool discards Half Hey/1."
 }
 
+// With seed 1236, `lay a e h` names Circle Right/2, and `lay e f` uses one of that meld's cards.
+fn fools_discard_after(typed: [Str]) -> Text {
+  fools_ending(1236, ["draw", "lay a e h"] + typed + ["x c"])[1]
+}
+
+test "a lay that's taken back doesn't make the rival give up the ending" with scenarios {
+  printed = transcript("--seed 1236", "draw\nlay a e h\n{each("", "lay e f\nundo\n")}x c\n")
+  expect printed.contains("Ending with Circle Right/2")
+  expect printed.lines().filter(line => line.starts_with("The Fool")) == [
+    "The Fool takes Cross Over/2.",
+    "The Fool dances them home in 1 bar: Cross Over/2, Cross Over/2",
+    "The Fool dances them home in 1 bar: Circle Left/1, Circle Right/3",
+    "The Fool discards Second Corners/2.",
+  ]
+}
+
+test "the ending only comes back with the lay that cost it its place" with scenarios {
+  expect fools_discard_after(["lay e f", "lay a b", "undo"]) == "The Fool discards Circle Right/2."
+  expect fools_discard_after(["lay e f", "lay a b", "undo", "undo"])
+    == "The Fool discards Second Corners/2."
+}
+
+test "undo never brings back an ending from before the latest rejected meld" with scenarios {
+  expect fools_discard_after(["lay e f", "lay a", "undo"]) == "The Fool discards Circle Right/2."
+}
+
 test "a card that would mend a rejected splice is withheld" with scenarios {
   // Card a is a First Corners, so Second Corners/1 makes no lay with it.
   expect fools_ending(30, ["d", "x h", "d", "try 1 a1", "x h"])[1]
@@ -287,6 +313,14 @@ test "lays can be taken back after resuming, and stay taken back" with scenarios
     expect run_command("--save g", input: "u\n").stdout.contains("You take back dance 1: ")
     expect run_command("--save g", input: "undo\n").stdout
       .contains("{as_printed(expected.opening())}There's no lay to take back.\n")
+  })
+}
+
+test "undo gives the ending its place back after resuming" with scenarios {
+  scenarios.run(main, autostart: false, () => {
+    _ = run_command("--seed 1236 --save g", input: "draw\nlay a e h\nlay e f\nquit\n")
+    expect run_command("--save g", input: "undo\nx c\n").stdout
+      .contains("The Fool discards Second Corners/2.")
   })
 }
 

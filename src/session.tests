@@ -575,6 +575,70 @@ test "in whole games, undo restores the table from before the lay, whose cards a
   expect undone >= 20 and under_another >= 2 and stood_by_steal >= 2
 }
 
+// Often a hinted lay without its last card, which names an ending that the whole lay would cost.
+fn dithering_line(view: View, edit rng: random.Rng) -> Text {
+  hasty = hints.hint(View { ..view, melds: [] })
+  if hasty.strip_prefix("Hint: lay ") is some(letters) and rng.below(3) == 0 {
+    return "lay {letters.cut_last(' ').0}"
+  }
+
+  match rng.below(6) {
+    0 => "undo"
+    1 => clumsy.any_meld(view, edit rng)
+    else => clumsy.next_line_or_undo(view, edit rng)
+  }
+}
+
+fn ending_after(take session: Session, moves: [Move]) -> Ending? {
+  for move in moves {
+    session.play_watched(move) catch NotADance(_) {}
+  }
+
+  session.computer.tells.ending
+}
+
+test "in whole games, the ending after undo is that of a game without the lay" {
+  set_time_limit(120s)
+  leader = each(Player.all)
+  var brought_back = 0, still_lapsed = 0, rejected_since = 0
+  for seed in 0..20 {
+    var session = led_by(leader, seed), rng = random.new(seed)
+
+    // The moves of this turn, without the lays that were taken back.
+    var turn_start = copy session, moves = List<Move>(), lays = List<Size>()
+    while not session.is_finished() {
+      (view, had) = (session.view(), session.computer.tells.ending)
+      line = dithering_line(view, edit rng)
+      reply = session.respond(line)
+      if session.view() == view and not is_rejection(reply) { continue }
+      if session.view().phase != :playing {
+        (turn_start, moves, lays) = (copy session, [], [])
+        continue
+      }
+
+      :move(move) = commands.parse(line, view) else panic("it was a move")
+      if move != :take_back {
+        if move is :lay(_) and not is_rejection(reply) { lays.push(moves.size) }
+        moves.push(move)
+        continue
+      }
+
+      at = lays.pop() else panic("a lay was taken back")
+      _ = moves.remove(at)
+      expected = ending_after(turn_start, moves)
+      expect session.computer.tells.ending == expected
+
+      brought_back += Int(had is none and expected is not none)
+      rejected_since += Int(expected != ending_after(turn_start, moves[..at]))
+      if lays.last() is some(earlier) and expected is none {
+        still_lapsed += Int(ending_after(turn_start, moves[..earlier]) is not none)
+      }
+    }
+  }
+
+  expect brought_back >= 20 and still_lapsed >= 2 and rejected_since >= 20
+}
+
 test "undo doesn't make the computer forget a meld that was rejected after the lay" {
   var session = after_typing(9, ["draw", "lay b c", "lay a e"])
   seen = session.computer.tells

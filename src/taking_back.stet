@@ -1,0 +1,27 @@
+// The proof that a lay which is taken back doesn't count against the named ending. No game runs
+// this code.
+part of session
+
+// Makes a lay and takes it back, perhaps with a rejected meld in between. The computer is left with
+// the same ending as in a game where that lay was never made.
+pub fn undo_spares_the_ending(edit session: Session, run: [Card], between: Move?) -> ProofOnly<Bool>
+    fails nothing {
+  proved require session.is_back_with_human()
+  claim result
+
+  var never_laid = copy session
+  if session.outcome(:lay(run)) != :accepted or session.game.turn != :human {
+    return proof_only(true)
+  }
+
+  if between is some(meld) {
+    if session.outcome(meld) != :rejected or never_laid.outcome(meld) != :rejected {
+      return proof_only(true)
+    }
+  }
+
+  undone = session.outcome(:take_back)
+  proof_only(
+    undone == :accepted and session.computer.tells.ending == never_laid.computer.tells.ending
+  )
+}

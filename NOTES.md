@@ -1,9 +1,7 @@
 # Notes
 
 ## Open questions
-- What should the rival make of a lay that's taken back? The ticket doesn't say. For now it has seen
-  those cards go back to your hand, and remembers them as it does a rejected meld's. A named ending
-  that lapsed with the lay stays lapsed.
+None.
 
 ## Rules that must always hold
 1. Every dance on the table, performed in order, brings all six dancers home on a whole number of
@@ -24,6 +22,8 @@
 13. After `undo`, the dances, the scores and my hand are exactly as they were before that lay.
 14. `undo` never takes back anything that my rival did, and never shows me a card that I hadn't
     seen.
+15. After `undo`, my rival holds back the same named ending as it would if I had never made that
+    lay.
 
 ## Other rules that a player would notice
 - The deck has 72 cards: eight figures, at one, two or three hops, in three copies each.
@@ -45,7 +45,7 @@
   rejected or refused doesn't, and a lay after a steal can be taken back.
 - With nothing to take back, even before your draw, the reply is `There's no lay to take back.`
 - The computer remembers every card of a lay that you take back, on top of what else it has seen in
-  your hand. That isn't taking a figure, and it doesn't bring back a named ending.
+  your hand. That isn't taking a figure.
 - A card that was just taken may be discarded again. The computer only takes one to play it.
 - A rejected meld costs nothing, but the computer remembers its cards. It doesn't see a `try`.
 - A splice is a rejected meld only when it's refused for not being a dance. Any other refusal shows
@@ -67,6 +67,8 @@
 - The named ending loses first place when another of your melds is rejected, with or without an
   ending, when a card like any that you put into that meld leaves your hand, or, for a splice, when
   that dance changes. It then ranks like any card.
+- If a lay cost the ending its place, taking that lay back restores it, even after resuming. But if
+  another meld has been rejected since the lay, that one counts, with or without an ending.
 - Among cards that you need alike, the computer discards the one that's least use to itself.
 - The computer says when it gives up a better card in order to hold one back.
 - The Fool looks for lays of up to 3 cards and splices of up to 2, as hints do. The Foreman looks
@@ -86,7 +88,8 @@
 - Resuming shows the title line, `Resumed.`, in a match the deal's opening line, and what `look`
   shows. A finished game shows the same, and exits with 0. Its file is kept.
 - Lays can still be taken back after resuming. A save from before there was an `undo` has no record
-  of them, so its lays stand.
+  of them, so its lays stand, and `undo` says that there's no lay to take back. In a save from before
+  `undo` could restore an ending, one that had already lapsed stays lapsed.
 - A seed, rival or number of deals that differs from the file's exits with 2. A file that can't be
   read, or is empty, cut short, damaged or not a saved game, exits with 1. So does a failed save,
   and that line gets no reply. Each names the file on standard error, and leaves it as it was.

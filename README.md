@@ -43,7 +43,8 @@ has no gaps.
 
 The computer holds back what you seem to need: first the ending that was named for your latest
 rejected meld, then cards that make a play with those it has seen, smallest play first, and then
-figures that you collect.
+figures that you collect. The ending loses first place if you part with a card of that meld, but a
+lay that you take back doesn't count.
 
 ## A match
 `--deals N` plays N deals, and the most bars in all win. You lead the odd deals, and your rival the
@@ -107,8 +108,9 @@ hold whoever leads it, and after it's resumed.
   a hint.
 - It remembers the ending that's worked out for your latest rejected meld, or that there was none.
   It keeps that until you steal the dance that the meld was for, or a card like one of yours in that
-  meld leaves your hand, even in a lay that you then take back. That this ending is the right one,
-  and the one printed, is only tested.
+  meld leaves your hand. That this ending is the right one, and the one printed, is only tested.
+- After `undo`, it remembers the ending that it had before that lay, or that of a meld which has been
+  rejected since. An ending that had already lapsed in an older save stays lapsed.
 - It never discards a card that it rates as more needed than one that it keeps. A card like the
   ending that it remembers is rated above all others, and a smaller play above a larger one. A
   figure that it remembers you collecting is always rated as needed. Noticing which figures you
@@ -148,6 +150,8 @@ hold whoever leads it, and after it's resumed.
   showed is checked to be needed, for melds of every size. The size of a card's smallest play is
   compared with a list of every play, for hands of every size.
 - That the ending which was printed is the one that's held back, until it lapses, over whole games.
+- That the ending after each `undo` is the one from a replay of the turn without the lays that were
+  taken back, over whole games.
 - That a dance's gaps are numbered just when some cards could steal it, for random dances of one or
   two figures.
 - That its moves, like its memory, are the same whichever of two look-alike cards you play. Whole
@@ -155,6 +159,7 @@ hold whoever leads it, and after it's resumed.
 - That each deal of a match gets the replies that it would get alone, and that the totals are those
   of the printed tables, over whole matches.
 - That a match which is left and resumed after every line gets the same replies.
-- That a save from before there was an `undo` still opens, with its lays standing.
+- That a save from before there was an `undo` still opens, with its lays standing, and that a lay
+  can still be taken back in one from before `undo` could restore an ending.
 - That a kill, a power cut or a failing disk at any step leaves the old save or the new, that a file
   which is cut short is refused, and that two runs can't overwrite each other.

@@ -337,6 +337,16 @@ test "an older save's lays stand, and it's only rewritten by a line that changes
   })
 }
 
+test "an ending that had lapsed in an older save stays lapsed when its lay is taken back"
+    with scenarios {
+  scenarios.run(main, autostart: false, () => {
+    write_file("g", old_saves.with_lapsed_ending())
+    printed = run_command("--save g", input: "undo\nx c\n").stdout
+    expect printed.contains("You take back dance 1: Circle Left/3, Circle Right/1\n")
+    expect printed.contains("The Fool discards Circle Right/2.")
+  })
+}
+
 test "a match that's left after every line gets the same replies" with scenarios {
   set_time_limit(120s)
   scenarios.run(main, autostart: false, () => {

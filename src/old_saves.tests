@@ -15,3 +15,20 @@ const before_undo_text = """
   wEd/AwLAR38BpwPWQq+0cecBwB0/AgHA71MCAsDvUwMDwOLRAwHAnXICA8BHfwEDwKEnAcDaKaECs7mJ0MA326ID1kKvtHHn
   AcAdPwEDwB0/A4JEfLi2wDHFgx8jxUEPoGDgogLWQq+0AcBlFwPAR38JCZYRIw==
   """
+
+// From before `undo` could bring back an ending, by `--seed 1236` with `draw`, `lay a e h` and
+// `lay e f`.
+pub fn with_lapsed_ending() -> List<u8> {
+  codec.from_base64(with_lapsed_ending_text) else panic("it's base64")
+}
+
+const with_lapsed_ending_text = """
+  hIl06qBQs+nsAWBih5lBMUOvWrF7hpl46Jj9uDgD1kKvtHHnA8CdcgICwEd/AgHAHT8BA8DcLgMCwKEnAwLAnXICA8Di0QMB
+  wB0/AwPA71MDAsDi0QEBwOLRAwHA4tECAsBlFwECwNwuAgHAZRcBAcCdcgIBwKEnAwPAoScDAsChJwICwGUXAgLA3C4DA8Di
+  0QEDwB0/AQPA71MBAsDi0QMDwEd/AgPAZRcDAsDi0QIDwO9TAgPAnXIDA8AdPwIBwJ1yAQPAR38DAcBlFwIDwNwuAgPAZRcC
+  AcDvUwECwGUXAwHA3C4CAcDcLgMDwOLRAgPA3C4BAcDvUwMCwO9TAwHA3C4BA8CdcgEBwOLRAQLAR38DAsDcLgECwJ1yAQHA
+  oScBAcDvUwIBwEd/AQLAR38BAsCdcgMBwB0/AsA326ED1kKvtHHnAcBHfwJipgPWQq+0cecCwB0/AQLAHT8DAsDvUwEBwJ1y
+  AwPAoScBAcBlFwOnA9ZCr7Rx5wPAZRcBAsAdPwIDwB0/AwLA71MCAcBHfwMCwKEnAQPAoScCYagD1kKvtHHnAsAdPwECwB0/
+  AwLA71MBAcCdcgMDwEd/AQHAoScCA8ChJwEBwGUXA8DaKaECs7mJ0MA326ID1kKvtHHnA8BHfwEBwKEnAoJEfLi2wDHFgx8j
+  xUEPoGDgogLWQq+0AsAdPwHAZRcZ1ASwPwLS
+  """

@@ -15,7 +15,13 @@ pub data Onlooker {
 }
 
 // A rejected meld, with the table and the reply as they were then.
-pub data Advice { move: Move, put_in: List<Card>, melds: List<Meld>, reply: List<Text> }
+pub data Advice {
+  move: Move,
+  put_in: List<Card>,
+  melds: List<Meld>,
+  reply: List<Text>,
+  spent_since: List<List<Card>> = [],  // by each move that hasn't been taken back
+}
 
 pub fn is_rejection(reply: [Text]) -> Bool { reply[0].starts_with("That's not a dance.") }
 
@@ -30,8 +36,8 @@ pub fn Onlooker.watch(edit self, move: Move, before: View, reply: [Text]) {
   put_in = from_hand.map(card => first_copy(card))
   if was_rejected {
     @advice = Advice { move, put_in, melds: before.melds, reply }
-  } else if @advice is some(advice) and put_in.any(card => advice.put_in.has(card)) {
-    @advice = none
+  } else if edit @advice is some(advice) {
+    if move == :take_back { _ = advice.spent_since.pop() } else { advice.spent_since.push(put_in) }
   }
 
   match move {
@@ -64,6 +70,7 @@ pub fn Onlooker.watch(edit self, move: Move, before: View, reply: [Text]) {
 // This goes by what was printed, so it knows nothing of how an ending is found.
 pub fn Onlooker.was_told_to_find(self, card: Card, melds: [Meld]) -> Bool {
   advice = @advice else return false
+  if advice.spent_since.any(gone => gone.any(each => advice.put_in.has(each))) { return false }
   if advice.move is :splice(at, _) and melds[at] != advice.melds[at] { return false }
   advice.reply.any(said => said.starts_with("Ending with {card.title()} "))
 }

@@ -190,11 +190,15 @@ fn Session.play_watched(edit self, move: Move) {
   }
 
   // An accepted move only makes it forget the ending if it undoes that meld.
-  claim if succeeds {
+  claim if succeeds and move != :take_back {
     had = old @computer.tells.ending
     is_undone = had is some(ending) and undoes(move, old @game.melds, ending)
     @computer.tells.ending == if is_undone { none } else { had }
   }
+
+  // Taking back a lay restores the ending from before it, unless a meld has been rejected since.
+  claim if succeeds { tracks_endings(move, old @computer.tells, @computer.tells) }
+  claim if fails NotADance { .. } { @computer.tells.earlier_endings.is_empty() }
 
   // A move that's refused for any other reason was never shown.
   claim if fails and not (fails NotADance { .. }) { identical(@computer, old @computer) }
@@ -221,6 +225,16 @@ spec fn belongs_to(ending: Ending, move: Move, melds: [Meld]) -> Bool {
 spec fn undoes(move: Move, melds: [Meld], ending: Ending) -> Bool {
   (move is :splice(at, _) and ending.dance == at) or any face: Face {
     ending.put_in.count_of(face) > 0 and copies(spent(move, melds), face) > 0
+  }
+}
+
+spec fn tracks_endings(move: Move, before: Tells, after: Tells) -> Bool {
+  match move {
+    :lay(_) => after.earlier_endings == before.earlier_endings + [before.ending]
+    :take_back if before.earlier_endings.is_empty() =>
+      after.ending == before.ending and after.earlier_endings.is_empty()
+    :take_back => before.earlier_endings == after.earlier_endings + [after.ending]
+    :draw | :pick_up | :splice(_, _) | :discard(_) => after.earlier_endings.is_empty()
   }
 }
 

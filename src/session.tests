@@ -647,9 +647,12 @@ test "undo doesn't make the computer forget a meld that was rejected after the l
   expect seen.held.size == 2 and session.computer.tells.ending == seen.ending
 }
 
-test "an ending that lapsed with a lay stays lapsed when the lay is taken back" {
+test "an ending that lapsed with a lay comes back when the lay is taken back" {
   var session = after_typing(9, ["draw", "lay b"])
-  expect session.computer.tells.ending is not none
-  for line in ["lay b c", "undo"] { _ = session.respond(line) }
-  expect session.computer.tells.ending is none
+  named = session.computer.tells.ending
+  _ = session.respond("lay b c")
+  expect named is not none and session.computer.tells.ending is none
+
+  _ = session.respond("undo")
+  expect session.computer.tells.ending == named
 }

@@ -3,7 +3,8 @@
 part of session
 
 // Makes a lay and takes it back, perhaps with a rejected meld in between. The computer is left with
-// the same ending as in a game where that lay was never made.
+// the same ending as in a game where that lay was never made. Its earlier endings are the same too,
+// so this goes for the lay before as well.
 pub fn undo_spares_the_ending(edit session: Session, run: [Card], between: Move?) -> ProofOnly<Bool>
     fails nothing {
   proved require session.is_back_with_human()
@@ -21,7 +22,10 @@ pub fn undo_spares_the_ending(edit session: Session, run: [Card], between: Move?
   }
 
   undone = session.outcome(:take_back)
+  (seen, expected) = (session.computer.tells, never_laid.computer.tells)
   proof_only(
-    undone == :accepted and session.computer.tells.ending == never_laid.computer.tells.ending
+    undone == :accepted
+      and seen.ending == expected.ending
+      and seen.earlier_endings == expected.earlier_endings
   )
 }

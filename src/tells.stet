@@ -30,6 +30,9 @@ pub type Tells {
   collected: Set<Figure>,
   // The ending that was named for their latest rejected meld, while that meld could still be made.
   pub readonly ending: Ending?,
+  // What `ending` was before each lay that they could take back, with the latest last. A lay from
+  // before their latest rejected meld isn't here, since taking it back leaves that meld's ending.
+  pub readonly earlier_endings: List<Ending?> = [],
 }
 
 pub Tells is Bytes
@@ -37,7 +40,7 @@ pub Tells is Bytes
 pub fn Tells.new() -> Tells { Tells { held: [], collected: Set(), ending: none } }
 
 pub spec fn Tells.is_blank(self) -> Bool {
-  @held.is_empty() and @collected.is_empty() and @ending is none
+  @held.is_empty() and @collected.is_empty() and @ending is none and @earlier_endings.is_empty()
 }
 
 // Two memories differ in nothing but that one of them has no ending.
@@ -53,6 +56,13 @@ pub fn Tells.note(edit self, sighting: Sighting) {
       :drew(some(face)) | :discarded(face) if face.figure == figure => false
       else => (old @collected).has(figure)
     }
+  }
+
+  match sighting {
+    :played(_, none) => @earlier_endings.push(@ending)
+    :took_back(_) => if @earlier_endings.pop() is some(earlier) { @ending = earlier }
+    :drew(_) | :took(_) | :played(_, some(_)) | :showed(_, _) | :discarded(_) =>
+      @earlier_endings.clear()
   }
 
   match sighting {

@@ -81,6 +81,45 @@ test "a rejected splice only suggests an ending that would steal the dance" with
   expect reply_to_splice("b0").last() == "It takes 7 hops, and stops 1 short of a whole bar."
 }
 
+// The last line of the last reply, before the one for the end of input.
+fn last_reply_line(seed: Int, typed: [Str]) -> Text {
+  printed = transcript("--seed {seed}", typed.join("\n"))
+  "{printed.lines().last_items(2)[0]}"
+}
+
+test "a lay of eight cards names no ending, but one of seven does" with scenarios {
+  verb = each("try", "lay")
+  expect transcript("--seed 24", "draw\n{verb} a b c d e f g h\n").lines().last_items(8)[..7] == [
+    "Dancer 1 is stranded in place 2.",
+    "Dancer 2 is stranded in place 1.",
+    "Dancer 3 is stranded in place 4.",
+    "Dancer 4 is stranded in place 3.",
+    "Dancer 5 is stranded in place 6.",
+    "Dancer 6 is stranded in place 5.",
+    "It takes 17 hops, and stops 3 short of a whole bar.",
+  ]
+  expect last_reply_line(24, ["draw", "{verb} a b d c f g h"])
+    == "Ending with Half Hey/2 would bring them home on the bar."
+}
+
+test "a splice of eight cards names no ending, and the dance's own don't count" with scenarios {
+  verb = each("try", "splice")
+  expect last_reply_line(41, ["draw", "x a", "draw", "{verb} 1 a0 b0 c0 d0 e0 f0 g0 h1"])
+    == "It takes 21 hops, and stops 3 short of a whole bar."
+  expect last_reply_line(41, ["draw", "x a", "draw", "{verb} 1 b0 e0 f0 g0 h0 c0 a1"])
+    == "Ending with Cross Over/2 would bring them home on the bar."
+}
+
+test "a lay names no ending if all three copies of it are in the run" with scenarios {
+  verb = each("try", "lay")
+  expect last_reply_line(147, ["draw", "{verb} d e h"])
+    == "It takes 6 hops, and stops 2 short of a whole bar."
+  expect last_reply_line(147, ["draw", "{verb} d"])
+    == "Ending with Cross Over/2 would bring them home on the bar."
+  expect last_reply_line(7, ["draw", "{verb} c e f"])
+    == "Ending with Circle Right/2 would bring them home on the bar."
+}
+
 test "a dance of only Half Rounds is shown as safe, with no gaps" with scenarios {
   lines = transcript("--seed 6", "draw\nx h\n").lines()
   expect lines.has("  1 Fool 1 bar   (0) Second Corners/3 (1) Second Corners/1 (2)")

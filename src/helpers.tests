@@ -1,6 +1,6 @@
 // Helpers that the tests share.
 import ./cards { Card, Face, deck, faces }
-import ./dances { Dance }
+import ./dances { Dance, is_dance }
 import ./splices
 
 // Reads cards as in "middles/1 half_hey/2". The second and third copies are "middles/1'" and
@@ -40,4 +40,16 @@ pub fn every_insertion(run: [Card], hand: [Card], most: Int) -> List<List<Card>>
 pub fn is_accepted(dance: Dance, woven: [Card]) -> Bool {
   _ = splices.splice(dance, woven) catch _ { return false }
   true
+}
+
+// Tries each card of the deck at the end of a lay, or of a splice into `stolen`. It has to be one
+// that a hand of eight could hold along with the meld's other cards.
+pub fn playable_ending(run: [Card], stolen: Dance?) -> Card? {
+  table_cards = stolen?.cards else []
+  deck().first_where(card => {
+    longer = run + [card]
+    hand = longer.filter(each => not table_cards.has(each))
+    is_legal = if stolen is some(dance) { is_accepted(dance, longer) } else { is_dance(longer) }
+    is_legal and hand.size <= 8 and not run.has(card)
+  })
 }

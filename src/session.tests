@@ -3,7 +3,7 @@ import ./cards { Card, faces }
 import ./clumsy
 import ./figures { Figure }
 import ./game { Meld }
-import ./helpers { finished_rounds, is_accepted, run_of }
+import ./helpers { finished_rounds, playable_ending, run_of }
 import ./onlooker { Onlooker, is_no_more_than, is_rejection }
 
 // Types what the hint says, or discards if it has nothing to suggest.
@@ -316,13 +316,11 @@ fn as_rehearsal(line: Str) -> Text { line.replace("lay", "try").replace("splice"
 
 // The card that would make a meld legal if it came last, whoever holds it.
 fn legal_ending(move: Move, melds: [Meld]) -> Card? {
-  cards.deck().first_where(card => match move {
-    :lay(run) => dances.is_dance(run + [card])
-    :splice(at, woven) => melds[at].owner == :computer
-      and not woven.has(card)
-      and is_accepted(melds[at].dance, woven + [card])
-    :draw | :pick_up | :take_back | :discard(_) => false
-  })
+  match move {
+    :lay(run) => playable_ending(run, none)
+    :splice(at, woven) if melds[at].owner == :computer => playable_ending(woven, melds[at].dance)
+    else => none
+  }
 }
 
 test "in whole games, an ending is suggested just when it would make the meld legal" {
@@ -332,8 +330,8 @@ test "in whole games, an ending is suggested just when it would make the meld le
     var session = Session(seed, :fool), rng = random.new(seed)
     while not session.is_finished() {
       view = session.view()
-      for _ in 0..3 {
-        line = clumsy.any_meld(view, edit rng)
+      for most in [3, 3, 3, 8, 8, 8] {
+        line = clumsy.any_meld(view, edit rng, most)
         :move(move) = commands.parse(line, view) else panic("it's a meld")
         ending = legal_ending(move, view.melds)
         expected =

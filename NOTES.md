@@ -24,6 +24,8 @@ None.
     seen.
 15. After `undo`, my rival holds back the same named ending as it would if I had never made that
     lay.
+16. An ending is only named if some hand of at most eight cards from the deck could make that meld
+    with it.
 
 ## Other rules that a player would notice
 - The deck has 72 cards: eight figures, at one, two or three hops, in three copies each.
@@ -51,8 +53,10 @@ None.
 - A splice is a rejected meld only when it's refused for not being a dance. Any other refusal shows
   no dancers, and isn't remembered.
 - A rehearsal or a rejection names the ending, which is the card that would make the meld legal if
-  it came last, whether or not a copy is still to be had. For a splice, it has to be able to steal,
-  so none is named if all three copies are in the run.
+  it came last, whether or not a copy is still to be had. For a splice, it has to be able to steal.
+- No ending is named if all three copies of it are in the run, or if the meld already has eight of
+  your cards. The cards of the dance that you splice into don't count toward the eight. The computer
+  treats such a rejection like any other without an ending.
 - The computer can't tell look-alike cards apart. It forgets a card that it saw in your hand when
   any like it leaves, and only counts two if you show them together or take the second.
 - The computer sees which gaps the cards of a rejected splice went into, but only the named ending

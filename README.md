@@ -76,6 +76,9 @@ hold whoever leads it, and after it's resumed.
   unfinished dance into a longer one, with the old figures in order, and your cards aren't a dance
   by themselves. The dance is then yours. Only a splice or `undo` changes a dance that's been laid.
 - No splice is accepted into a dance of only Half Rounds.
+- An ending is worked out for a lay, or a splice into an unfinished dance, exactly when some hand of
+  at most eight cards from the deck could make that meld with one more card at its end, and it's
+  that card. So it's never a ninth card, or a fourth copy.
 
 **Taking back a lay**
 - `undo` is accepted exactly when you've a lay of this turn on the table, with no steal since. It
@@ -108,7 +111,7 @@ hold whoever leads it, and after it's resumed.
   a hint.
 - It remembers the ending that's worked out for your latest rejected meld, or that there was none.
   It keeps that until you steal the dance that the meld was for, or a card like one of yours in that
-  meld leaves your hand. That this ending is the right one, and the one printed, is only tested.
+  meld leaves your hand. That this ending is the one printed is only tested.
 - After `undo`, it remembers the ending that it had before that lay, or that of a meld which has been
   rejected since. An ending that had already lapsed in an older save stays lapsed.
 - It never discards a card that it rates as more needed than one that it keeps. A card like the

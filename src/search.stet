@@ -1,6 +1,6 @@
 // Searches a hand for dances and splices. It only proposes them, and `Game.play` decides.
 import ./cards { Card, Hops, remaining }
-import ./dances { hops, hops_per_bar }
+import ./dances { dances_home, hops, hops_per_bar }
 import ./figures { Figure, Formation, home }
 import ./game { Meld, Move, Player }
 import ./splices
@@ -44,6 +44,8 @@ pub fn plays(hand: [Card], player: Player, melds: [Meld], reach: Reach) -> List<
 
 // Returns a card that would make a dance if it came after the run, if any would.
 pub fn finisher(run: [Card]) -> Card? {
+  claim every last: Card { dances_home(run + [last]) == (result?.face() == last.face()) }
+
   formation = dances.perform(run)
   figure = try Figure.all.first_where(each => each.rearrange(formation) == home)
   Card { figure, hops: try Hops.of(hops_per_bar - hops(run) % hops_per_bar) }

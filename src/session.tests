@@ -654,3 +654,11 @@ test "an ending that lapsed with a lay comes back when the lay is taken back" {
   _ = session.respond("undo")
   expect session.computer.tells.ending == named
 }
+
+test "a rejected meld whose ending nobody could play counts as one without an ending" {
+  (seed, earlier, line) =
+    each((24, "lay a b d c f g h", "lay abcdefgh"), (147, "lay d", "lay d e h"))
+  var session = after_typing(seed, ["draw", earlier])
+  expect session.computer.tells.ending is not none
+  expect is_rejection(session.respond(line)) and session.computer.tells.ending is none
+}

@@ -45,11 +45,7 @@ pub fn of_splice(dance: Dance, woven: [Card]) -> Face? {
   proof last_card_is_added(dance, woven, added)
   ending = stealer(faces(woven), faces(added))
   prove if ending is some(face) { copies(woven, face) < 3 and added.size < 8 }
-  prove if ending is some(face) { dances_home(woven + [spare_copy(woven, face)]) }
   prove if ending is some(face) { not dances_home(added + [spare_copy(woven, face)]) }
-  prove every last: Card {
-    if has_no_repeats(woven) and not woven.has(last) { copies(woven, last.face()) < 3 }
-  }
 
   prove every last: Card {
     if copies(woven, last.face()) < 3
@@ -67,8 +63,7 @@ pub fn of_splice(dance: Dance, woven: [Card]) -> Face? {
   ending
 }
 
-// `last` is another card of the deck, and a hand of eight could make a legal meld that ends with
-// it.
+// `last` is another card of the deck, and a hand of eight could end a legal meld with it.
 spec fn ends_lay(run: [Card], last: Card) -> Bool {
   longer = run + [last]
   not run.has(last) and longer.size <= 8 and dances_home(longer)
@@ -135,6 +130,7 @@ spec fn spare_copy(run: [Card], face: Face) -> Card {
   }
 }
 
+// A card at the end of a splice is one more from the hand, and leaves the old figures in order.
 proof fn last_card_is_added(dance: Dance, woven: [Card], extra: [Card]) {
   require extra == woven.filter(card => not dance.cards.has(card))
   claim every last: Card {

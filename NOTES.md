@@ -97,7 +97,7 @@ None.
 - A seed, rival or number of deals that differs from the file's exits with 2. A file that can't be
   read, or is empty, cut short, damaged or not a saved game, exits with 1. So does a failed save,
   and that line gets no reply. Each names the file on standard error, and leaves it as it was.
-- If a disk fails in the last step of a save, and won't let it be undone, the file holds that whole
-  save. The program still stops with 1.
+- If a disk fails in the last step of a save, and won't let it be undone, the file may hold that
+  whole save. The program still stops with 1.
 - A save also fails if the file has been changed or removed since this run last read or wrote it. So
   a game that was left open in another terminal can't overwrite later play.

@@ -60,7 +60,9 @@ remove that one, to start afresh.
 
 The program exits with 2 if an option differs from the file's, and with 1 if the file can't be read,
 is damaged or isn't a saved game. It also stops with 1 if saving fails, or if another run has saved
-to the file in the meantime. The file is left as it was. Without `--save`, no file is touched.
+to the file in the meantime. The file is left as it was, with one exception: if a disk fails in the
+last step of a save, and won't let it be undone, the file may hold that whole save. Without
+`--save`, no file is touched.
 
 ## What's proved
 The proofs cover what a move does once it reaches the deal. Reading your line, passing it to the

@@ -27,6 +27,15 @@ grep -q 'You dance them home' out
 test "$(grep -c '^You take back dance 1: ' out)" = 20000
 tail -n 1 out | grep -q 'You have 0 bars'
 
+# However often that's done, the rival still holds back the ending that was named.
+{
+  printf 'draw\nlay a e h\n'
+  for again in $(seq 10000); do printf 'lay e f\nlay a b\nundo\nundo\n'; done
+  echo 'x c'
+} | "$PROGRAM" --seed 1236 > out
+test "$(grep -c '^You take back dance ' out)" = 20000
+grep -q '^The Fool discards Second Corners/2' out
+
 # Without --save, no file is made.
 test "$(ls -A | tr '\n' ' ')" = 'first moves odd out second '
 

@@ -92,8 +92,8 @@ None.
 - Resuming shows the title line, `Resumed.`, in a match the deal's opening line, and what `look`
   shows. A finished game shows the same, and exits with 0. Its file is kept.
 - Lays can still be taken back after resuming. A save from before there was an `undo` has no record
-  of them, so its lays stand, and `undo` says that there's no lay to take back. In a save from before
-  `undo` could restore an ending, one that had already lapsed stays lapsed.
+  of them, so its lays stand, and `undo` says that there's no lay to take back. In a save from
+  before `undo` could restore an ending, one that had already lapsed stays lapsed.
 - A seed, rival or number of deals that differs from the file's exits with 2. A file that can't be
   read, or is empty, cut short, damaged or not a saved game, exits with 1. So does a failed save,
   and that line gets no reply. Each names the file on standard error, and leaves it as it was.

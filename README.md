@@ -114,8 +114,9 @@ hold whoever leads it, and after it's resumed.
 - It remembers the ending that's worked out for your latest rejected meld, or that there was none.
   It keeps that until you steal the dance that the meld was for, or a card like one of yours in that
   meld leaves your hand. That this ending is the one printed is only tested.
-- After `undo`, it remembers the ending that it had before that lay, or that of a meld which has been
-  rejected since. An ending that had already lapsed in an older save stays lapsed.
+- After `undo`, it remembers the ending that it had before that lay, unless a meld has been rejected
+  since, and then the latest such meld still counts. An older save has no record of the endings
+  before its lays, so taking one of those back is only tested.
 - It never discards a card that it rates as more needed than one that it keeps. A card like the
   ending that it remembers is rated above all others, and a smaller play above a larger one. A
   figure that it remembers you collecting is always rated as needed. Noticing which figures you
@@ -164,7 +165,8 @@ hold whoever leads it, and after it's resumed.
 - That each deal of a match gets the replies that it would get alone, and that the totals are those
   of the printed tables, over whole matches.
 - That a match which is left and resumed after every line gets the same replies.
-- That a save from before there was an `undo` still opens, with its lays standing, and that a lay
-  can still be taken back in one from before `undo` could restore an ending.
+- That a save from before there was an `undo` still opens, with its lays standing. In one from
+  before `undo` could restore an ending, a lay can still be taken back, and an ending that had
+  lapsed stays lapsed.
 - That a kill, a power cut or a failing disk at any step leaves the old save or the new, that a file
   which is cut short is refused, and that two runs can't overwrite each other.

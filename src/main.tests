@@ -1,17 +1,7 @@
 // These tests run the real main on a simulated machine.
 import server/scenarios { CommandResult, read_file_bytes, run_command, write_file }
 import ./old_saves
-
-fn transcript(arguments: Str, input: Str) -> Text {
-  var printed = ""
-  scenarios.run(main, autostart: false, () => {
-    ran = run_command(arguments, input: input)
-    expect ran.exit_code == 0 and ran.stderr == ""
-    printed = ran.stdout
-  })
-
-  printed
-}
+import ./transcripts { last_reply, transcript }
 
 // Seed 1 deals a: First Corners/2, b: Second Corners/1, c: Cross Over/1, d: Half Hey/1,
 // e: Half Hey/2, f: Half Rounds/1 and g: Half Rounds/2.
@@ -41,10 +31,7 @@ test "a rejected meld shows who is in the wrong place" with scenarios {
 // Cross Over/3. The hand has b: Half Hey/3, d: Circle Left/2, e: Circle Left/3 and
 // f: Circle Right/2.
 fn reply_to_splice(gaps: Str) -> List<Text> {
-  printed = transcript("--seed 194", "take\ndiscard h\ndraw\nsplice 2 {gaps}\n")
-  lines = printed.lines()
-  prompt = lines.find_last_where(line => line.ends_with("discard?")) else panic("it prompts")
-  lines[prompt + 1..lines.size - 1].map(line => "{line}")
+  last_reply("--seed 194", ["take", "discard h", "draw", "splice 2 {gaps}"])
 }
 
 test "a rejected splice shows the whole run, and who is in the wrong place" with scenarios {
@@ -81,15 +68,9 @@ test "a rejected splice only suggests an ending that would steal the dance" with
   expect reply_to_splice("b0").last() == "It takes 7 hops, and stops 1 short of a whole bar."
 }
 
-// The last line of the last reply, before the one for the end of input.
-fn last_reply_line(seed: Int, typed: [Str]) -> Text {
-  printed = transcript("--seed {seed}", typed.join("\n"))
-  "{printed.lines().last_items(2)[0]}"
-}
-
 test "a lay of eight cards names no ending, but one of seven does" with scenarios {
   verb = each("try", "lay")
-  expect transcript("--seed 24", "draw\n{verb} a b c d e f g h\n").lines().last_items(8)[..7] == [
+  expect last_reply("--seed 24", ["draw", "{verb} a b c d e f g h"]).last_items(7) == [
     "Dancer 1 is stranded in place 2.",
     "Dancer 2 is stranded in place 1.",
     "Dancer 3 is stranded in place 4.",
@@ -98,25 +79,25 @@ test "a lay of eight cards names no ending, but one of seven does" with scenario
     "Dancer 6 is stranded in place 5.",
     "It takes 17 hops, and stops 3 short of a whole bar.",
   ]
-  expect last_reply_line(24, ["draw", "{verb} a b d c f g h"])
+  expect last_reply("--seed 24", ["draw", "{verb} a b d c f g h"]).last()
     == "Ending with Half Hey/2 would bring them home on the bar."
 }
 
 test "a splice of eight cards names no ending, and the dance's own don't count" with scenarios {
   verb = each("try", "splice")
-  expect last_reply_line(41, ["draw", "x a", "draw", "{verb} 1 a0 b0 c0 d0 e0 f0 g0 h1"])
+  expect last_reply("--seed 41", ["draw", "x a", "draw", "{verb} 1 a0 b0 c0 d0 e0 f0 g0 h1"]).last()
     == "It takes 21 hops, and stops 3 short of a whole bar."
-  expect last_reply_line(41, ["draw", "x a", "draw", "{verb} 1 b0 e0 f0 g0 h0 c0 a1"])
+  expect last_reply("--seed 41", ["draw", "x a", "draw", "{verb} 1 b0 e0 f0 g0 h0 c0 a1"]).last()
     == "Ending with Cross Over/2 would bring them home on the bar."
 }
 
 test "a lay names no ending if all three copies of it are in the run" with scenarios {
   verb = each("try", "lay")
-  expect last_reply_line(147, ["draw", "{verb} d e h"])
+  expect last_reply("--seed 147", ["draw", "{verb} d e h"]).last()
     == "It takes 6 hops, and stops 2 short of a whole bar."
-  expect last_reply_line(147, ["draw", "{verb} d"])
+  expect last_reply("--seed 147", ["draw", "{verb} d"]).last()
     == "Ending with Cross Over/2 would bring them home on the bar."
-  expect last_reply_line(7, ["draw", "{verb} c e f"])
+  expect last_reply("--seed 7", ["draw", "{verb} c e f"]).last()
     == "Ending with Circle Right/2 would bring them home on the bar."
 }
 
@@ -131,11 +112,7 @@ const cant_be_stolen = "A dance of only Half Rounds can't be stolen."
 // The reply to the last line typed, after one turn each. With seeds 32 and 39, the Fool's first
 // dance is then a pair of Half Rounds.
 fn reply_on_second_turn(seed: Int, typed: [Str]) -> List<Text> {
-  earlier = "draw\nx h\n" + typed[..typed.size - 1].map(line => "{line}\n").join("")
-  start = transcript("--seed {seed}", earlier).lines().size - 1
-  printed = transcript("--seed {seed}", earlier + typed[typed.size - 1])
-  lines = printed.lines()
-  lines[start..lines.size - 1].map(line => "{line}")
+  last_reply("--seed {seed}", ["draw", "x h"] + typed)
 }
 
 test "a splice or rehearsal into a safe dance says that it can't be stolen" with scenarios {

@@ -31,7 +31,7 @@ test "the lines that end the program are those that are read as quit" {
   expect is_quit(line) == ((typed(line) catch _ { Command.look }) == :quit)
 }
 
-test "mistakes" {
+test "each kind of mistyped line is told from the others" {
   expect typed(each("caper", "draw 2", "undo 2", "u a")) fails :unknown_command
   expect typed(each("lay", "try")) fails :no_cards
   expect typed(each("lay a d", "lay 1", "lay é", "x z", "splice 1 é0")) fails :no_such_card

@@ -25,14 +25,14 @@ fn lead_after_game(seed: Int, first: Level, second: Level) -> Int {
   view.score(:human) - view.score(:computer)
 }
 
-test "it picks up the discard only to play it" {
+test "the computer picks up the discard only to play it" {
   view = View { ..view_of("middles/1 half_hey/2"), phase: :drawing }
   expect Computer(:fool).choose(View { ..view, top_discard: card_of("middles/3") }) == :pick_up
   expect Computer(:fool).choose(View { ..view, top_discard: card_of("middles/2") }) == :draw
   expect Computer(:fool).choose(view) == :draw
 }
 
-test "it would rather steal a dance than lay a small one" {
+test "the computer would rather steal a dance than lay a small one" {
   melds = [Meld { owner: :human, dance: Dance.of(run_of("cross_over/1 cross_over/3")) }]
   view = view_of("middles/1 middles/3 circle_left/1 circle_left/3")
   expect Computer(:fool).choose(view) == :lay(run_of("middles/1 middles/3"))
@@ -53,7 +53,7 @@ test "the Squire doesn't spend the cards for a steal on one long dance" {
   expect Computer(:squire).choose(View { ..view, melds }) is :splice(0, _)
 }
 
-test "it plays whole games by the rules, and a higher level beats the one below" {
+test "the computer plays whole games by the rules, and a higher level beats the one below" {
   set_time_limit(120s)
   (weaker, stronger) = each((Level.fool, Level.foreman), (Level.foreman, Level.squire))
   var lead = 0
@@ -61,7 +61,7 @@ test "it plays whole games by the rules, and a higher level beats the one below"
   expect lead < 0
 }
 
-test "it withholds a card that the human seems to need, unless it has no other" {
+test "the computer withholds a card that the human seems to need, unless it has no other" {
   view = view_of("middles/1 half_hey/2")
   var rival = Computer(each(Level.all))
   expect rival.choose(view) == :discard(card_of("middles/1"))

@@ -6,7 +6,7 @@ test "a figure and its undoing make a dance if they fill the bar" {
   expect Dance.of(run_of("cross_over/1 cross_over/2")) fails NotADance { .. }
 }
 
-test "longer dances" {
+test "three or four different figures can make a dance of several bars" {
   expect Dance.of(run_of("cross_over/3 half_hey/2 half_rounds/3")).bars() == 2
   expect Dance.of(run_of("first_corners/3 second_corners/3 middles/3 half_rounds/3")).bars() == 3
 }

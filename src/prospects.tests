@@ -12,7 +12,7 @@ test "a splice counts just the cards from the hand, and the smallest play wins" 
   expect smallest_play(card, others[..2], []) is none
 }
 
-test "it agrees with listing every play, for hands of every size" {
+test "the smallest play is the one found by listing every play, for hands of every size" {
   set_time_limit(120s)
   targets = each(
     "",

@@ -6,7 +6,7 @@ fn choices(runs: [List<Card>], hand: [Card]) -> Set<List<Card>> {
   Set.of(runs.map(run => hand.filter(card => run.has(card))))
 }
 
-test "it finds the same dances as trying every order" {
+test "the search finds the same dances as trying every order" {
   hand = Game.deal(each(0..20)).view(:human).hand
   most = each(2, 3, 7)
   found = weavings(hand, [], most)
@@ -15,7 +15,7 @@ test "it finds the same dances as trying every order" {
     == choices(every_insertion([], hand, most).filter(run => is_dance(run)), hand)
 }
 
-test "it finds the same splices as trying every gap" {
+test "the search finds the same splices as trying every gap" {
   dance = Dance.of(run_of(each("middles/1 middles/3", "cross_over/3 half_hey/2 half_rounds/3")))
   hand = Game.deal(each(0..10)).view(:human).hand.filter(card => not dance.cards.has(card))
   most = each(2, 4)
@@ -25,7 +25,7 @@ test "it finds the same splices as trying every gap" {
   expect choices(found, hand) == choices(expected, hand)
 }
 
-test "it only splices into a rival's unfinished dances" {
+test "the search only splices into a rival's unfinished dances" {
   open = Dance.of(run_of("cross_over/1 cross_over/3"))
   finished = Dance.of(run_of("half_hey/3 half_hey/3' middles/3 middles/3' middles/2 middles/2'"))
   melds = [

@@ -2,6 +2,8 @@
 import server/scenarios { run_command }
 import ./main
 
+pub const holds_back = "The Fool eyes you, and holds a card back."
+
 pub fn transcript(arguments: Str, input: Str) -> Text {
   var printed = ""
   scenarios.run(main.main, autostart: false, () => {

@@ -3,10 +3,10 @@ import server/scenarios { run_command }
 import ./transcripts { transcript }
 
 test "a player who only draws and discards loses to every rival" with scenarios {
-  level = each(Level.all)
+  (level, margin) = each((Level.fool, 17), (Level.foreman, 22), (Level.squire, 27))
   lines =
     transcript("--seed 1 --rival {level.name}", "help\nrules\n" + "d\nx a\n".repeat(29)).lines()
-  expect lines[lines.size - 1].starts_with("The {level.title} wins by ")
+  expect lines.last() == "The {level.title} wins by {margin} bars."
   expect lines.filter(line => line.size > 80) == []
 }
 

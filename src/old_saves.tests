@@ -32,3 +32,19 @@ const with_lapsed_ending_text = """
   AwLA71MBAcCdcgMDwEd/AQHAoScCA8ChJwEBwGUXA8DaKaECs7mJ0MA326ID1kKvtHHnA8BHfwEBwKEnAoJEfLi2wDHFgx8j
   xUEPoGDgogLWQq+0AsAdPwHAZRcZ1ASwPwLS
   """
+
+// From once `undo` could bring back an ending, by the same lines as `with_lapsed_ending`.
+pub fn with_restorable_ending() -> List<u8> {
+  codec.from_base64(with_restorable_ending_text) else panic("it's base64")
+}
+
+const with_restorable_ending_text = """
+  hIl06qBQs+nsAWBih5lBMUOvWrF7hpl46Jj9uDgD1kKvtHHnA8CdcgICwEd/AgHAHT8BA8DcLgMCwKEnAwLAnXICA8Di0QMB
+  wB0/AwPA71MDAsDi0QEBwOLRAwHA4tECAsBlFwECwNwuAgHAZRcBAcCdcgIBwKEnAwPAoScDAsChJwICwGUXAgLA3C4DA8Di
+  0QEDwB0/AQPA71MBAsDi0QMDwEd/AgPAZRcDAsDi0QIDwO9TAgPAnXIDA8AdPwIBwJ1yAQPAR38DAcBlFwIDwNwuAgPAZRcC
+  AcDvUwECwGUXAwHA3C4CAcDcLgMDwOLRAgPA3C4BAcDvUwMCwO9TAwHA3C4BA8CdcgEBwOLRAQLAR38DAsDcLgECwJ1yAQHA
+  oScBAcDvUwIBwEd/AQLAR38BAsCdcgMBwB0/AsA326ED1kKvtHHnAcBHfwJipgPWQq+0cecCwB0/AQLAHT8DAsDvUwEBwJ1y
+  AwPAoScBAcBlFwOnA9ZCr7Rx5wPAZRcBAsAdPwIDwB0/AwLA71MCAcBHfwMCwKEnAQPAoScCYagD1kKvtHHnAsAdPwECwB0/
+  AwLA71MBAcCdcgMDwEd/AQHAoScCA8ChJwEBwGUXA8DaKaECs7mJ0MA326ID1kKvtHHnA8BHfwEBwKEnAoJEfLi2wDHFhB8j
+  xUEPoEOxYOCiAtZCr7QCwB0/AcBlF2GDt2bfl4nQgtZCr7QCwKEnowLWQq+0AsAdPwPAR38BwGUX4BnUBFD4oaw=
+  """

@@ -10,6 +10,58 @@ test "a dance is laid and scored" with scenarios {
   expect printed.ends_with("You hang up your bells. You have 1 bar and the Fool has 0.\n")
 }
 
+test "a hinted splice steals the dance, with its bars" with scenarios {
+  expect last_reply("--seed 22", ["draw", "x a", "draw", "hint"]) == ["Hint: splice 1 c1 e2"]
+
+  typed: List<Str> = ["draw", "x a", "draw", "hint", "splice 1 c1 e2"]
+  expect last_reply("--seed 22", typed)[..2] == [
+    "You steal dance 1! It's now 2 bars: Circle Left/2, First Corners/3,",
+    "    Circle Right/2, Second Corners/1",
+  ]
+  expect transcript("--seed 22", (typed + ["quit"]).join("\n")).lines().last()
+    == "You hang up your bells. You have 2 bars and the Fool has 0."
+}
+
+test "a hint says so when there's no small play" with scenarios {
+  expect last_reply("--seed 6", ["draw", "hint"])
+    == ["There's no lay of up to 3 cards or splice of 2. Try more cards, or discard."]
+}
+
+test "meld means lay, an empty line means look, and ? means help" with scenarios {
+  (line, usual) = each(("meld c f e", "lay c f e"), ("", "look"), ("?", "help"))
+  expect last_reply("--seed 1", ["draw", line]) == last_reply("--seed 1", ["draw", usual])
+}
+
+test "a rival who lays all eight cards leaves no discard to take or try" with scenarios {
+  options = "--seed 33 --rival squire"
+  reply = last_reply(options, ["take", "x h"])
+  expect reply[1..6] == [
+    "The Squire takes Circle Left/2.",
+    "The Squire dances them home in 5 bars: First Corners/2, Half Hey/1,",
+    "    Half Rounds/3, Circle Right/3, Middles/3, Circle Right/3, Half Hey/3,",
+    "    Circle Left/2",
+    "",
+  ]
+  expect reply.last() == "draw (50 in the stock)?"
+
+  expect last_reply(options, ["take", "x h", "take"]) == ["There's no discard to take."]
+  expect last_reply(options, ["take", "x h", "take", "try h"])
+    == ["Name each card by its letter in your hand."]
+  expect last_reply(options, ["take", "x h", "take", "try h", "hint"]) == ["Hint: draw"]
+}
+
+test "drawing the last card of the stock makes it the game's last turn" with scenarios {
+  twelve_turns = "draw\nx a\n".repeat(12).lines()
+  expect last_reply("--seed 3", twelve_turns).last()
+    == "draw (1 in the stock) or take (Circle Left/3)?"
+  expect last_reply("--seed 3", twelve_turns + ["draw"]).last_items(2)
+    == ["The stock is empty, so this is the last turn.", "lay, splice, try, hint or discard?"]
+
+  reply = last_reply("--seed 3", twelve_turns + ["draw", "x a"])
+  expect reply.filter(said => said.starts_with("The Fool")) == ["The Fool wins by 16 bars."]
+  expect reply.last() == "The Fool wins by 16 bars."
+}
+
 test "a rejected meld shows who is in the wrong place" with scenarios {
   expect transcript("--seed 1", "draw\nlay c f\n").lines().last_items(11) == [
     "That's not a dance. You take your cards back, but the Fool saw them.",

@@ -55,6 +55,14 @@ test "undo gives the ending its place back after resuming" with scenarios {
   })
 }
 
+test "undo gives the ending its place back in a save from an earlier release" with scenarios {
+  scenarios.run(main.main, autostart: false, () => {
+    write_file("g", old_saves.with_restorable_ending())
+    expect run_command("--save g", input: "undo\nx c\n").stdout
+      .contains("The Fool discards Second Corners/2.")
+  })
+}
+
 test "an older save's lays stand, and it's only rewritten by a line that changes it"
     with scenarios {
   scenarios.run(main.main, autostart: false, () => {
@@ -115,6 +123,21 @@ test "a match that's left after every line gets the same replies" with scenarios
   })
 }
 
+test "a finished game shows its final table again, and answers no line" with scenarios {
+  scenarios.run(main.main, autostart: false, () => {
+    played = run_command("--seed 1 --rival squire --save g", input: "draw\nx a\n".repeat(29))
+    (_, some(final_table)) = played.stdout.cut_text("=== The music stops.") else panic("it ends")
+    expect final_table.ends_with("\nThe Squire wins by 27 bars.\n")
+
+    finished = read_file_bytes("g")
+    expect run_command("--save g", input: "help\ndraw\n") == CommandResult {
+      stdout: "DANCE THEM HOME (seed 1)\nResumed.\n\n=== The music stops.{final_table}",
+    }
+
+    expect read_file_bytes("g") == finished
+  })
+}
+
 test "the file supplies the seed, the rival and the number of deals" with scenarios {
   scenarios.run(main.main, autostart: false, () => {
     expect run_command("--seed 5 --rival squire --deals 2 --save s").exit_code == 0
@@ -125,8 +148,15 @@ test "the file supplies the seed, the rival and the number of deals" with scenar
       expect ran.stdout.starts_with("DANCE THEM HOME (seed 5)\nResumed.\nDeal 1 of 2. You lead.\n")
     }
 
-    for options in ["--rival fool", "--seed 6", "--deals 1"] {
-      expect is_refusal(run_command("--save s {options}", input: "draw\n"), 2, "s")
+    for (option, given, kept) in [
+      ("rival", "fool", "squire"),
+      ("seed", "6", "5"),
+      ("deals", "1", "2"),
+    ] {
+      expect run_command("--save s --{option} {given}", input: "draw\n") == CommandResult {
+        exit_code: 2,
+        stderr: "dance-them-home: s: its game has --{option} {kept}\n",
+      }
     }
 
     expect read_file_bytes("s") == saved
@@ -139,9 +169,14 @@ test "a file that isn't a whole save is refused, and left as it was" with scenar
     saved = read_file_bytes("s") else panic("it's saved from the start")
     var changed = copy saved
     changed[saved.size / 2] ^= 1
-    for contents in [List<u8>(), copy saved[..saved.size / 2], changed, copy "milk, eggs\n".bytes] {
+    notes = ["milk", "milk, eggs\n"].map(note => copy note.bytes)
+    for contents in [List<u8>(), copy saved[..saved.size / 2], changed] + notes {
       write_file("bad", contents)
-      expect is_refusal(run_command("--save bad", input: "draw\n"), 1, "bad")
+      expect run_command("--save bad", input: "draw\n") == CommandResult {
+        exit_code: 1,
+        stderr: "dance-them-home: bad: it's damaged, or isn't a saved game\n",
+      }
+
       expect read_file_bytes("bad") == contents
     }
   })

@@ -1,6 +1,5 @@
 import random
-import ./clumsy
-import ./hinted { play_by_hints }
+import ./players { play_by_hints }
 
 test "a deal ends with its verdict, the sheet and a prompt, and look shows them again" {
   var playing = Match(1, :fool, 3)
@@ -131,7 +130,7 @@ test "each deal of a long match plays as it would alone, and is counted once" {
     while not alone.is_finished() {
       expect playing.respond("next") == ["Finish this deal first."]
       expect playing.respond("score")[..number - 1] == deal_lines
-      line = clumsy.next_line(alone.view(), edit rng)
+      line = players.clumsy(alone.view(), edit rng)
       expect playing.respond(line).starts_with(alone.respond(line))
     }
 

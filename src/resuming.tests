@@ -3,6 +3,7 @@ import server/scenarios { CommandResult, read_file_bytes, run_command, write_fil
 import ./main
 import ./matches { Match }
 import ./old_saves
+import ./players
 import ./transcripts { holds_back }
 
 fn as_printed(lines: [Text]) -> Text { lines.map(line => "{line}\n").join("") }
@@ -96,7 +97,7 @@ test "a match that's left after every line gets the same replies" with scenarios
         waiting = if unbroken.view().phase == :over {
           ["draw", "x z", "hint", "next", "score"]
         } else {
-          ["hint", unbroken.respond("hint")[0].strip_prefix("Hint: ") else "x a"]
+          ["hint", players.following(unbroken.respond("hint")[0])]
         }
       }
 

@@ -1,8 +1,7 @@
 import random
-import ./clumsy
 import ./computer { Level }
-import ./hinted { play_by_hints }
 import ./old_saves
+import ./players { play_by_hints }
 
 test "a match that's saved and read back after every line goes on as one that never was" {
   set_time_limit(120s)
@@ -16,9 +15,9 @@ test "a match that's saved and read back after every line goes on as one that ne
     line = if view.phase == :over {
       "next"
     } else if undoes {
-      clumsy.next_line_or_undo(view, edit rng)
+      players.hasty(view, edit rng)
     } else {
-      clumsy.next_line(view, edit rng)
+      players.clumsy(view, edit rng)
     }
 
     expect resumed.respond(line) == unbroken.respond(line)

@@ -1,16 +1,15 @@
 import random
 import ./cards { Card, faces }
-import ./clumsy
 import ./figures { Figure }
 import ./game { Meld }
 import ./helpers { finished_rounds, playable_ending, run_of }
 import ./onlooker { Onlooker, is_no_more_than, is_rejection }
+import ./players { as_rehearsal }
 
-// Types what the hint says, or discards if it has nothing to suggest.
-fn follow_hint(edit session: Session) -> List<Text> {
-  hint = session.respond("hint")[0]
+// Follows a hint, which has to be a move that's accepted.
+fn take_hint(edit session: Session) -> List<Text> {
   before = session.game
-  reply = session.respond(hint.strip_prefix("Hint: ") else "discard a")
+  reply = session.respond(players.by_hints(session))
   expect session.game != before
   reply
 }
@@ -37,7 +36,7 @@ test "the computer can lead, and its first turn is told" {
 test "every hint is a legal move, and the verdict follows the score" {
   set_time_limit(120s)
   var session = led_by(each(Player.all), each(0..15)), reply = List<Text>()
-  while not session.is_finished() { reply = follow_hint(edit session) }
+  while not session.is_finished() { reply = take_hint(edit session) }
 
   lead = session.view().score(:human) - session.view().score(:computer)
   verdict = if lead > 0 {
@@ -53,12 +52,12 @@ test "every hint is a legal move, and the verdict follows the score" {
 
 test "you're warned of a last turn when it's the computer who will empty the stock" {
   var session = Session(5, :fool)
-  while session.view().stock_size > 11 { _ = follow_hint(edit session) }
+  while session.view().stock_size > 11 { _ = take_hint(edit session) }
   expect session.view().phase == :drawing
   expect session.look().has("The music is ending. This could be your last turn.")
 
-  _ = follow_hint(edit session)
-  while session.view().phase == :playing { _ = follow_hint(edit session) }
+  _ = take_hint(edit session)
+  while session.view().phase == :playing { _ = take_hint(edit session) }
   expect session.is_finished()
 }
 
@@ -244,7 +243,7 @@ type Step =
 
 fn take_step(edit session: Session, step: Step) -> List<Text> {
   session.respond(match step {
-    :hinted => return follow_hint(edit session)
+    :hinted => return take_hint(edit session)
     :draw => "draw"
     :pick_up => "take"
     :lay(held) => "lay " + held.map(at => "{show.letter(at)}").join(" ")
@@ -298,7 +297,7 @@ test "in whole games, each rejected lay or splice names exactly its strays" {
     var session = Session(seed, :fool), rng = random.new(seed)
     while not session.is_finished() {
       view = session.view()
-      line = clumsy.next_line(view, edit rng)
+      line = players.clumsy(view, edit rng)
       reply = session.respond(line)
       if not reply[0].starts_with("That's not a dance.") { continue }
 
@@ -311,8 +310,6 @@ test "in whole games, each rejected lay or splice names exactly its strays" {
 
   expect lays >= 10 and splices_seen >= 10
 }
-
-fn as_rehearsal(line: Str) -> Text { line.replace("lay", "try").replace("splice", "try") }
 
 // The card that would make a meld legal if it came last, whoever holds it.
 fn legal_ending(move: Move, melds: [Meld]) -> Card? {
@@ -331,7 +328,7 @@ test "in whole games, an ending is suggested just when it would make the meld le
     while not session.is_finished() {
       view = session.view()
       for most in [3, 3, 3, 8, 8, 8] {
-        line = clumsy.any_meld(view, edit rng, most)
+        line = players.any_meld(view, edit rng, most)
         :move(move) = commands.parse(line, view) else panic("it's a meld")
         ending = legal_ending(move, view.melds)
         expected =
@@ -346,7 +343,7 @@ test "in whole games, an ending is suggested just when it would make the meld le
         if move is :lay(_) { lays += 1 } else { steals += 1 }
       }
 
-      _ = follow_hint(edit session)
+      _ = take_hint(edit session)
     }
   }
 
@@ -362,7 +359,7 @@ test "in whole games, a rehearsal foretells what the real meld would do" {
       for _ in 0..10 {
         if session.view().phase == :drawing { break }
 
-        line = clumsy.any_meld(session.view(), edit rng)
+        line = players.any_meld(session.view(), edit rng)
         rehearsed = session.respond(as_rehearsal(line))
         var trial = copy session
         reply = trial.respond(line)
@@ -382,7 +379,7 @@ test "in whole games, a rehearsal foretells what the real meld would do" {
         }
       }
 
-      _ = follow_hint(edit session)
+      _ = take_hint(edit session)
     }
   }
 
@@ -420,7 +417,7 @@ test "in whole games, it makes no difference which of two look-alikes is played"
   for seed in 0..40 {
     var first = Session(seed, :fool), second = Session(seed, :fool), rng = random.new(seed)
     while not first.is_finished() {
-      line = clumsy.next_line(first.view(), edit rng)
+      line = players.clumsy(first.view(), edit rng)
       other_line = with_other_copies(line, first.view().hand, second.view().hand)
       expect rivals_moves(first.respond(line)) == rivals_moves(second.respond(other_line))
       expect first.computer == second.computer
@@ -453,7 +450,7 @@ test "in whole games, no discard is needed more than a card that's kept" {
     while not session.is_finished() {
       before = session.view()
       var replay = copy session.game
-      line = clumsy.next_line(before, edit rng)
+      line = players.clumsy(before, edit rng)
       reply = session.respond(line)
       was_rejected = is_rejection(reply)
       if session.game == replay and not was_rejected { continue }
@@ -488,20 +485,6 @@ test "in whole games, no discard is needed more than a card that's kept" {
   expect withheld >= 5
 }
 
-// Often a lay or splice of any length that's one card short, which the clumsy player seldom makes.
-fn near_miss_or_clumsy(session: Session, edit rng: random.Rng) -> Text {
-  view = session.view()
-  if view.phase == :playing and rng.below(3) == 0 {
-    var trial = copy session
-    for _ in 0..20 {
-      line = clumsy.any_meld(view, edit rng, most: 7)
-      if trial.respond(as_rehearsal(line)).any(said => said.starts_with("Ending")) { return line }
-    }
-  }
-
-  clumsy.next_line(view, edit rng)
-}
-
 test "in whole games, the ending that was named is kept before any other card, until it lapses" {
   set_time_limit(120s)
   every_face = cards.deck().filter(card => card.copy_number == 1)
@@ -510,7 +493,7 @@ test "in whole games, the ending that was named is kept before any other card, u
     var session = Session(seed, :fool), onlooker = Onlooker {}, rng = random.new(seed)
     while not session.is_finished() {
       before = session.view()
-      line = near_miss_or_clumsy(session, edit rng)
+      line = players.near_missing(session, edit rng)
       reply = session.respond(line)
       if session.view() == before and not is_rejection(reply) { continue }
 
@@ -542,7 +525,7 @@ test "in whole games, undo restores the table from before the lay, whose cards a
     var before_lays = List<Game>()
     while not session.is_finished() {
       (before, view) = (session.game, session.view())
-      line = clumsy.next_line_or_undo(view, edit rng)
+      line = players.hasty(view, edit rng)
       reply = session.respond(line)
       if line == "undo" {
         under_another += Int(before_lays.size > 1)
@@ -573,20 +556,6 @@ test "in whole games, undo restores the table from before the lay, whose cards a
   expect undone >= 20 and under_another >= 2 and stood_by_steal >= 2
 }
 
-// Often a hinted lay without its last card, which names an ending that the whole lay would cost.
-fn dithering_line(view: View, edit rng: random.Rng) -> Text {
-  hasty = hints.hint(View { ..view, melds: [] })
-  if hasty.strip_prefix("Hint: lay ") is some(letters) and rng.below(3) == 0 {
-    return "lay {letters.cut_last(' ').0}"
-  }
-
-  match rng.below(6) {
-    0 => "undo"
-    1 => clumsy.any_meld(view, edit rng)
-    else => clumsy.next_line_or_undo(view, edit rng)
-  }
-}
-
 fn ending_after(take session: Session, moves: [Move]) -> Ending? {
   for move in moves {
     session.play_watched(move) catch NotADance(_) {}
@@ -606,7 +575,7 @@ test "in whole games, the ending after undo is that of a game without the lay" {
     var turn_start = copy session, moves = List<Move>(), lays = List<Size>()
     while not session.is_finished() {
       (view, had) = (session.view(), session.computer.tells.ending)
-      line = dithering_line(view, edit rng)
+      line = players.dithering(view, edit rng)
       reply = session.respond(line)
       if session.view() == view and not is_rejection(reply) { continue }
       if session.view().phase != :playing {

@@ -1,10 +1,22 @@
-import random
-import ./cards { Card, faces }
-import ./figures { Figure }
+import ./cards { faces }
 import ./game { Meld }
-import ./helpers { finished_rounds, playable_ending, run_of }
-import ./onlooker { Onlooker, is_no_more_than, is_rejection }
-import ./players { as_rehearsal }
+import ./helpers { finished_rounds, run_of }
+import ./onlooker { is_rejection }
+import ./players
+
+// These three let other test files look behind the table.
+pub fn game_of(session: Session) -> Game { session.game }
+
+pub fn computer_of(session: Session) -> Computer { session.computer }
+
+// The ending that's remembered once these moves have been made, or rejected.
+pub fn ending_after(take session: Session, moves: [Move]) -> Ending? {
+  for move in moves {
+    session.play_watched(move) catch NotADance(_) {}
+  }
+
+  session.computer.tells.ending
+}
 
 // Follows a hint, which has to be a move that's accepted.
 fn take_hint(edit session: Session) -> List<Text> {
@@ -12,13 +24,6 @@ fn take_hint(edit session: Session) -> List<Text> {
   reply = session.respond(players.by_hints(session))
   expect session.game != before
   reply
-}
-
-// A deal that's ready for the human's first line.
-fn led_by(leader: Player, seed: Int, level: Level = :fool) -> Session {
-  var session = Session(seed, level, leader)
-  _ = session.computer_turn()
-  session
 }
 
 test "the computer can lead, and its first turn is told" {
@@ -31,23 +36,6 @@ test "the computer can lead, and its first turn is told" {
   expect session.view().hand == Session(2, :fool).view().hand
   expect session.look().last() == "draw (55 in the stock) or take (Circle Left/1)?"
   expect session.computer_turn() == []
-}
-
-test "every hint is a legal move, and the verdict follows the score" {
-  set_time_limit(120s)
-  var session = led_by(each(Player.all), each(0..15)), reply = List<Text>()
-  while not session.is_finished() { reply = take_hint(edit session) }
-
-  lead = session.view().score(:human) - session.view().score(:computer)
-  verdict = if lead > 0 {
-    "You win by {lead} "
-  } else if lead < 0 {
-    "The Fool wins by {-lead} "
-  } else {
-    "It's a tie"
-  }
-
-  expect reply[reply.size - 1].starts_with(verdict)
 }
 
 test "you're warned of a last turn when it's the computer who will empty the stock" {
@@ -266,344 +254,6 @@ test "whatever is typed, the cards that the computer has seen are in the human's
       face => held.count(other => other == face) <= hand.count(other => other == face)
     )
   }
-}
-
-// Where a figure takes the dancers from places 1 to 6.
-table destinations(figure: Figure) -> Str {
-  :first_corners  => "623451"
-  :second_corners => "153426"
-  :middles        => "124356"
-  :cross_over     => "214365"
-  :half_hey       => "563412"
-  :half_rounds    => "654321"
-  :circle_left    => "315264"
-  :circle_right   => "241635"
-}
-
-fn expected_strays(run: [Card]) -> List<Text> {
-  var lines = List<Text>()
-  for dancer in 1..=6 {
-    var place = dancer
-    for card in run { place = Int(destinations(card.figure)[place - 1] - '0') }
-    if place != dancer { lines.push("Dancer {dancer} is stranded in place {place}.") }
-  }
-
-  lines
-}
-
-test "in whole games, each rejected lay or splice names exactly its strays" {
-  var lays = 0, splices_seen = 0
-  for seed in 0..15 {
-    var session = Session(seed, :fool), rng = random.new(seed)
-    while not session.is_finished() {
-      view = session.view()
-      line = players.clumsy(view, edit rng)
-      reply = session.respond(line)
-      if not reply[0].starts_with("That's not a dance.") { continue }
-
-      :move(:lay(run) | :splice(_, run)) = commands.parse(line, view) else panic("it was a meld")
-      expect reply.filter(said => said.starts_with("Dancer")) == expected_strays(run)
-      expect reply.has("All six are home.") == expected_strays(run).is_empty()
-      if line.starts_with("lay") { lays += 1 } else { splices_seen += 1 }
-    }
-  }
-
-  expect lays >= 10 and splices_seen >= 10
-}
-
-// The card that would make a meld legal if it came last, whoever holds it.
-fn legal_ending(move: Move, melds: [Meld]) -> Card? {
-  match move {
-    :lay(run) => playable_ending(run, none)
-    :splice(at, woven) if melds[at].owner == :computer => playable_ending(woven, melds[at].dance)
-    else => none
-  }
-}
-
-test "in whole games, an ending is suggested just when it would make the meld legal" {
-  set_time_limit(120s)
-  var lays = 0, steals = 0
-  for seed in 0..15 {
-    var session = Session(seed, :fool), rng = random.new(seed)
-    while not session.is_finished() {
-      view = session.view()
-      for most in [3, 3, 3, 8, 8, 8] {
-        line = players.any_meld(view, edit rng, most)
-        :move(move) = commands.parse(line, view) else panic("it's a meld")
-        ending = legal_ending(move, view.melds)
-        expected =
-          ending.map(card => "Ending with {card.title()} would bring them home on the bar.")
-        rehearsed = session.respond(as_rehearsal(line))
-        expect rehearsed.first_where(said => said.starts_with("Ending")) == expected
-
-        if view.phase == :drawing { continue }
-        var trial = copy session
-        expect trial.respond(line).first_where(said => said.starts_with("Ending")) == expected
-        if ending is none { continue }
-        if move is :lay(_) { lays += 1 } else { steals += 1 }
-      }
-
-      _ = take_hint(edit session)
-    }
-  }
-
-  expect lays >= 10 and steals >= 10
-}
-
-test "in whole games, a rehearsal foretells what the real meld would do" {
-  set_time_limit(120s)
-  var outcomes = Set<Text>()
-  for seed in 0..15 {
-    var session = Session(seed, :fool), rng = random.new(seed)
-    while not session.is_finished() {
-      for _ in 0..10 {
-        if session.view().phase == :drawing { break }
-
-        line = players.any_meld(session.view(), edit rng)
-        rehearsed = session.respond(as_rehearsal(line))
-        var trial = copy session
-        reply = trial.respond(line)
-        if trial.game != session.game {
-          expect rehearsed.last_items(2) is ["All six are home.", timing]
-            and timing.contains("fill")
-          outcomes.add("accepted")
-        } else {
-          is_rejected = reply[0].starts_with("That's not a dance.")
-          expect if is_rejected {
-            rehearsed == reply[1..]
-          } else {
-            rehearsed.last_items(reply.size) == reply
-          }
-
-          outcomes.add(reply[0])
-        }
-      }
-
-      _ = take_hint(edit session)
-    }
-  }
-
-  // Accepted, rejected, and refused for a finished dance, your own, or cards that are a dance.
-  expect outcomes.size == 5
-}
-
-// Retypes a line for a hand with the same faces, choosing among look-alikes from the other end.
-fn with_other_copies(line: Str, hand: [Card], other_hand: [Card]) -> Text {
-  words = line.words().list()
-  var retyped = "{words[0]}"
-  for word in words[1..] {
-    if word[0].is_digit() {
-      retyped.add(" {word}")
-      continue
-    }
-
-    at = Int(word[0] - 'a')
-    title = hand[at].title()
-    later = hand[at + 1..].count(card => card.title() == title)
-    places = List
-      .filled_by(other_hand.size, place => place)
-      .filter(place => other_hand[place].title() == title)
-    retyped.add(" {show.letter(places[later])}{word[1..]}")
-  }
-
-  retyped
-}
-
-fn rivals_moves(reply: [Text]) -> List<Text> { reply.filter(said => said.starts_with("The Fool")) }
-
-test "in whole games, it makes no difference which of two look-alikes is played" {
-  set_time_limit(120s)
-  var differing_games = 0
-  for seed in 0..40 {
-    var first = Session(seed, :fool), second = Session(seed, :fool), rng = random.new(seed)
-    while not first.is_finished() {
-      line = players.clumsy(first.view(), edit rng)
-      other_line = with_other_copies(line, first.view().hand, second.view().hand)
-      expect rivals_moves(first.respond(line)) == rivals_moves(second.respond(other_line))
-      expect first.computer == second.computer
-    }
-
-    if first.game != second.game { differing_games += 1 }
-  }
-
-  expect differing_games >= 10
-}
-
-// Plays the computer's turn, if it has one, and returns its discard with the view that led to it.
-fn replay_turn(edit game: Game, rival: Computer) -> (Card, View)? {
-  while game.turn == :computer and game.phase != :over {
-    view = game.view(:computer)
-    move = rival.choose(view)
-    game.play(move)
-    if move is :discard(card) { return (card, view) }
-  }
-
-  none
-}
-
-test "in whole games, no discard is needed more than a card that's kept" {
-  set_time_limit(120s)
-  (level, leader) = (each(Level.all), each(Player.all))
-  var withheld = 0
-  for seed in 0..10 {
-    var session = led_by(leader, seed, level), onlooker = Onlooker {}, rng = random.new(seed)
-    while not session.is_finished() {
-      before = session.view()
-      var replay = copy session.game
-      line = players.clumsy(before, edit rng)
-      reply = session.respond(line)
-      was_rejected = is_rejection(reply)
-      if session.game == replay and not was_rejected { continue }
-
-      :move(move) = commands.parse(line, before) else panic("it was a move")
-      onlooker.watch(move, before, reply)
-      if was_rejected { continue }
-
-      replay.play(move)
-      discard = replay_turn(edit replay, session.computer)
-      expect replay == session.game
-
-      (thrown, view) = discard else continue
-      need = onlooker.need(thrown, view.melds)
-      for kept in view.hand {
-        kept_need = onlooker.need(kept, view.melds)
-        expect is_no_more_than(need, kept_need)
-        expect session.computer.tells.need(kept.face(), view.melds) == kept_need
-      }
-
-      // It says that it holds a card back just when its first choice was needed more. A tie costs
-      // it nothing, and goes to the first card of the hand.
-      hand = [thrown] + view.hand.filter(card => card != thrown)
-      :discard(first_choice) =
-        Computer(level).choose(View { ..view, hand }) else panic("it has no play")
-      is_withheld = onlooker.need(first_choice, view.melds) != need
-      expect reply.any(said => said.ends_with("holds a card back.")) == is_withheld
-      withheld += Int(is_withheld)
-    }
-  }
-
-  expect withheld >= 5
-}
-
-test "in whole games, the ending that was named is kept before any other card, until it lapses" {
-  set_time_limit(120s)
-  every_face = cards.deck().filter(card => card.copy_number == 1)
-  var lays = 0, steals = 0
-  for seed in 0..15 {
-    var session = Session(seed, :fool), onlooker = Onlooker {}, rng = random.new(seed)
-    while not session.is_finished() {
-      before = session.view()
-      line = players.near_missing(session, edit rng)
-      reply = session.respond(line)
-      if session.view() == before and not is_rejection(reply) { continue }
-
-      :move(move) = commands.parse(line, before) else panic("it was a move")
-      onlooker.watch(move, before, reply)
-      view = View { ..session.game.view(:computer), phase: :playing }
-      ending = every_face.first_where(card => onlooker.was_told_to_find(card, view.melds))
-      expect session.computer.tells.ending?.face == ending?.face()
-
-      // The computer seldom holds the ending, so it's handed it, with each other card in turn.
-      named = ending else continue
-      for other in every_face.filter(card => card != named) {
-        expect session.computer.choose(View { ..view, hand: [named, other] }) != :discard(named)
-      }
-
-      if onlooker.advice?.move is some(:lay(_)) { lays += 1 } else { steals += 1 }
-    }
-  }
-
-  expect lays >= 20 and steals >= 20
-}
-
-test "in whole games, undo restores the table from before the lay, whose cards are remembered" {
-  set_time_limit(120s)
-  leader = each(Player.all)
-  var undone = 0, under_another = 0, stood_by_steal = 0
-  for seed in 0..20 {
-    var session = led_by(leader, seed), onlooker = Onlooker {}, rng = random.new(seed)
-    var before_lays = List<Game>()
-    while not session.is_finished() {
-      (before, view) = (session.game, session.view())
-      line = players.hasty(view, edit rng)
-      reply = session.respond(line)
-      if line == "undo" {
-        under_another += Int(before_lays.size > 1)
-        expect (reply == [nothing_to_take_back]) == before_lays.is_empty()
-        expect session.game == (before_lays.pop() else before)
-      } else if reply.any(said => said.starts_with("===")) {
-        before_lays.clear()
-      } else if reply[0].starts_with("You steal") {
-        stood_by_steal += before_lays.size
-        before_lays.clear()
-      } else if reply[0].starts_with("You dance") {
-        before_lays.push(before)
-      }
-
-      if session.game == before and not is_rejection(reply) { continue }
-      :move(move) = commands.parse(line, view) else panic("it was a move")
-      onlooker.watch(move, view, reply)
-      if move != :take_back { continue }
-
-      undone += 1
-      for card in session.game.view(:computer).hand {
-        expect session.computer.tells.need(card.face(), session.game.melds)
-          == onlooker.need(card, session.game.melds)
-      }
-    }
-  }
-
-  expect undone >= 20 and under_another >= 2 and stood_by_steal >= 2
-}
-
-fn ending_after(take session: Session, moves: [Move]) -> Ending? {
-  for move in moves {
-    session.play_watched(move) catch NotADance(_) {}
-  }
-
-  session.computer.tells.ending
-}
-
-test "in whole games, the ending after undo is that of a game without the lay" {
-  set_time_limit(120s)
-  leader = each(Player.all)
-  var brought_back = 0, still_lapsed = 0, rejected_since = 0
-  for seed in 0..20 {
-    var session = led_by(leader, seed), rng = random.new(seed)
-
-    // The moves of this turn, without the lays that were taken back.
-    var turn_start = copy session, moves = List<Move>(), lays = List<Size>()
-    while not session.is_finished() {
-      (view, had) = (session.view(), session.computer.tells.ending)
-      line = players.dithering(view, edit rng)
-      reply = session.respond(line)
-      if session.view() == view and not is_rejection(reply) { continue }
-      if session.view().phase != :playing {
-        (turn_start, moves, lays) = (copy session, [], [])
-        continue
-      }
-
-      :move(move) = commands.parse(line, view) else panic("it was a move")
-      if move != :take_back {
-        if move is :lay(_) and not is_rejection(reply) { lays.push(moves.size) }
-        moves.push(move)
-        continue
-      }
-
-      at = lays.pop() else panic("a lay was taken back")
-      _ = moves.remove(at)
-      expected = ending_after(turn_start, moves)
-      expect session.computer.tells.ending == expected
-
-      brought_back += Int(had is none and expected is not none)
-      rejected_since += Int(expected != ending_after(turn_start, moves[..at]))
-      if lays.last() is some(earlier) and expected is none {
-        still_lapsed += Int(ending_after(turn_start, moves[..earlier]) is not none)
-      }
-    }
-  }
-
-  expect brought_back >= 20 and still_lapsed >= 2 and rejected_since >= 20
 }
 
 test "undo doesn't make the computer forget a meld that was rejected after the lay" {

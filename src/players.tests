@@ -1,10 +1,17 @@
-// Scripted humans, for tests that play many turns. Each function returns the next line to type.
+// Scripted humans. Most of these functions return the next line that such a player would type.
 import random
 import ./game { View }
 import ./hints
 import ./matches { Match }
 import ./session { Session }
 import ./show
+
+// A game against the Fool, once these lines have been typed.
+pub fn after_typing(seed: Int, lines: [Str]) -> Session {
+  var session = Session(seed, :fool)
+  for line in lines { _ = session.respond(line) }
+  session
+}
 
 // The line that a hint suggests, unless it found no play.
 fn suggestion(hint: Str) -> Str? { hint.strip_prefix("Hint: ") }

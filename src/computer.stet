@@ -57,11 +57,11 @@ fn Computer.best_play(self, hand: [Card], view: View) -> Play? {
   search.plays(hand, view.player, view.melds, reach).max_by(play => worth(play))
 }
 
-// How far a play moves the lead, with a bonus if it can't be stolen back. This is for each card
+// How far a play moves the lead, with a bonus if it finishes the dance. This is for each card
 // spent, since one long dance could otherwise use up the cards for two steals.
 fn worth(play: Play) -> F64 {
-  safe_bars = if play.bars >= finished_bars { play.bars } else { 0 }
-  F64(play.bars + play.stolen_bars + safe_bars) / F64(play.from_hand.size)
+  finishing_bonus = if play.bars >= finished_bars { play.bars } else { 0 }
+  F64(play.bars + play.stolen_bars + finishing_bonus) / F64(play.from_hand.size)
 }
 
 // A card that it could discard, with what that's worth to the human and to itself.

@@ -45,57 +45,57 @@ fn play(options: Options) {
   // Replies are only printed by way of the function that saves first.
   claim never uses Console except [sit_down, save_and_show]
 
-  // What it's given to save is the game as the latest line left it.
+  // What it's given to save is the match as the latest line left it.
   claim before save_and_show(kept, _, _) {
     Match.respond never called
       or (last Match.respond(after, _) returned _ and identical(kept, after))
   }
 
   var file = options.save.map(named => SaveFile.open(named.path()))
-  var game = sit_down(options, edit file), input = io.stdin()
-  while not game.is_over() {
+  var the_match = sit_down(options, edit file), input = io.stdin()
+  while not the_match.is_over() {
     typed = input.read_line()?.utf8_lossy() else "quit"
-    reply = game.respond(typed)
-    save_and_show(game, edit file, reply)
+    reply = the_match.respond(typed)
+    save_and_show(the_match, edit file, reply)
     if commands.is_quit(typed) { break }
   }
 }
 
 // Resumes the saved game, or else starts a new one.
 fn sit_down(options: Options, edit file: SaveFile?) -> Match {
-  if file?.game() is some(game) {
-    check_agrees(options, game)
-    for line in [title(game), "Resumed."] + game.opening() { Console.print(line) }
-    return game
+  if file?.saved_match() is some(the_match) {
+    check_agrees(options, the_match)
+    for line in [title(the_match), "Resumed."] + the_match.opening() { Console.print(line) }
+    return the_match
   }
 
   seed = options.seed else Random.below(1_000_000_000)
-  game = Match(seed, options.rival else :fool, options.deals else 1)
-  save_and_show(game, edit file, [title(game), "", help.welcome] + game.opening())
-  game
+  the_match = Match(seed, options.rival else :fool, options.deals else 1)
+  save_and_show(the_match, edit file, [title(the_match), "", help.welcome] + the_match.opening())
+  the_match
 }
 
-fn check_agrees(options: Options, game: Match) {
-  if options.seed is some(seed) and seed != game.seed {
-    fail Clash { option: "--seed", saved: "{game.seed}" }
+fn check_agrees(options: Options, the_match: Match) {
+  if options.seed is some(seed) and seed != the_match.seed {
+    fail Clash { option: "--seed", saved: "{the_match.seed}" }
   }
 
-  if options.rival is some(level) and level != game.level() {
-    fail Clash { option: "--rival", saved: game.level().name }
+  if options.rival is some(level) and level != the_match.level() {
+    fail Clash { option: "--rival", saved: the_match.level().name }
   }
 
-  if options.deals is some(deals) and deals != game.deals {
-    fail Clash { option: "--deals", saved: "{game.deals}" }
+  if options.deals is some(deals) and deals != the_match.deals {
+    fail Clash { option: "--deals", saved: "{the_match.deals}" }
   }
 }
 
-fn title(game: Match) -> Text { "DANCE THEM HOME (seed {game.seed})" }
+fn title(the_match: Match) -> Text { "DANCE THEM HOME (seed {the_match.seed})" }
 
-fn save_and_show(game: Match, edit file: SaveFile?, lines: [Text]) {
+fn save_and_show(the_match: Match, edit file: SaveFile?, lines: [Text]) {
   claim before Console.print(_) {
-    old file is none or any SaveFile.keep(_, kept) returned _ { identical(kept, game) }
+    old file is none or any SaveFile.keep(_, kept) returned _ { identical(kept, the_match) }
   }
 
-  if edit file is some(kept) { kept.keep(game) }
+  if edit file is some(kept) { kept.keep(the_match) }
   for line in lines { Console.print(line) }
 }

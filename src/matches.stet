@@ -40,7 +40,7 @@ pub fn Match.is_over(self) -> Bool { @deal.is_finished() and @earlier.size + 1 =
 
 // What the player is shown on sitting down.
 pub fn Match.opening(self) -> List<Text> {
-  if @deals == 1 { @deal.look() } else { [@heading()] + @deal.look() + @ending() }
+  if @deals == 1 { @deal.look() } else { [@heading()] + @deal.look() + @closing_lines() }
 }
 
 pub fn Match.respond(edit self, line: Str) -> List<Text> {
@@ -70,7 +70,7 @@ pub fn Match.respond(edit self, line: Str) -> List<Text> {
     :move(_) | :rehearse(_) | :rehearse_splice(_, _) | :hint if @deal.is_finished() => [
       deal_is_over,
     ]
-    :move(_) | :look => @deal.respond(line) + @ending()
+    :move(_) | :look => @deal.respond(line) + @closing_lines()
     :rehearse(_) | :rehearse_splice(_, _) | :hint | :help | :rules => @deal.respond(line)
     :quit => @deal.respond(line) + @sheet()
     :score => @sheet()
@@ -129,7 +129,7 @@ fn Match.heading(self) -> Text {
 fn Match.sheet(self) -> List<Text> { scores.sheet(@finished(), @deals, @level().title) }
 
 // What follows the final table of a deal.
-fn Match.ending(self) -> List<Text> {
+fn Match.closing_lines(self) -> List<Text> {
   if not @deal.is_finished() { return [] }
   if not @is_over() { return @sheet() + ["next or quit?"] }
   @sheet() + [scores.verdict(@finished(), @level().title)]

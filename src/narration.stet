@@ -35,8 +35,8 @@ pub fn move(mover: Player, made: Move, before: View, after: View, rival: Str) ->
 pub fn whole_table(view: View, rival: Str) -> List<Text> {
   is_over = view.phase == :over
   heading = if is_over { "The music stops." } else { "Your turn." }
-  ending = if is_over { [verdict(view, rival)] } else { hand_and_prompt(view) }
-  ["", "=== {heading} {show.score(view, rival)} ==="] + show.melds(view.melds, rival) + ending
+  last_lines = if is_over { [verdict(view, rival)] } else { hand_and_prompt(view) }
+  ["", "=== {heading} {show.score(view, rival)} ==="] + show.melds(view.melds, rival) + last_lines
 }
 
 fn verdict(view: View, rival: Str) -> Text {

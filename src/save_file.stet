@@ -23,34 +23,34 @@ pub fn SaveFile.open(path: Path) -> SaveFile {
 }
 
 // Returns none if there's no file yet.
-pub fn SaveFile.game(self) -> Match? {
+pub fn SaveFile.saved_match(self) -> Match? {
   saved = try @seen.bytes
-  game = saves.decode(saved) else fail SaveError.not_a_save
+  the_match = saves.decode(saved) else fail SaveError.not_a_save
 
   // The last run may have stopped before its save was safe from a power cut.
   io.sync_parent(@path) catch e { fail SaveError.not_saved(e) }
-  game
+  the_match
 }
 
 // This fails if another run has saved since, so that an older game can't overwrite a later one.
-pub fn SaveFile.keep(edit self, game: Match) {
+pub fn SaveFile.keep(edit self, the_match: Match) {
   claim if succeeds {
     (old @seen.bytes is some(had)
         and @seen.bytes == had
-        and any saves.decode(decoded) returned some(held) { decoded == had and held == game })
+        and any saves.decode(decoded) returned some(held) { decoded == had and held == the_match })
       or any saves.encode(kept) returned encoded {
-        identical(kept, game)
+        identical(kept, the_match)
           and @seen.bytes == encoded
           and any Snapshot.replace_if_unchanged(_, _, written, _) returned _ { written == encoded }
       }
   }
 
-  // This compares games, since an earlier release wrote the same game as other bytes.
-  if @seen.bytes is some(had) and saves.decode(had) == game { return }
+  // This compares matches, since an earlier release wrote the same match as other bytes.
+  if @seen.bytes is some(had) and saves.decode(had) == the_match { return }
 
-  saved = saves.encode(game)
+  saved = saves.encode(the_match)
   @seen.replace_if_unchanged(@path, saved) catch e {
-    if e.reason != :changed { @take_back(saved) }
+    if e.reason != :changed { @roll_back(saved) }
     fail SaveError.not_saved(e)
   }
 
@@ -59,7 +59,7 @@ pub fn SaveFile.keep(edit self, game: Match) {
 
 // A save can fail in its last sync, when the file has already been replaced. If the disk won't let
 // that be undone either, the file holds the whole of the new save.
-fn SaveFile.take_back(self, saved: [u8]) {
+fn SaveFile.roll_back(self, saved: [u8]) {
   failed = Snapshot { bytes: saved }
   {
     if @seen.bytes is some(last_good) {

@@ -5,8 +5,8 @@ import ./matches { Match }
 
 const checksum_size = 4
 
-pub fn encode(game: Match) -> List<u8> {
-  var saved = bytes.encode(game)
+pub fn encode(the_match: Match) -> List<u8> {
+  var saved = bytes.encode(the_match)
   saved.put_le32(crc.crc32(0, saved))
   saved
 }
@@ -19,8 +19,10 @@ pub fn decode(saved: [u8]) -> Match? {
 }
 
 // Nothing is lost by saving: not a card, nor a score, nor anything that the computer remembers.
-pub proof fn reads_back(game: Match) {
-  claim if encode(game) returns saved and decode(saved) returns resumed { resumed == game }
+pub proof fn reads_back(the_match: Match) {
+  claim if encode(the_match) returns saved and decode(saved) returns resumed {
+    resumed == the_match
+  }
 }
 
 // Nor is a good save ever taken for another game when one of its bytes is changed.

@@ -5,7 +5,7 @@ import ./players { play_by_hints }
 
 test "a match that's saved and read back after every line goes on as one that never was" {
   set_time_limit(120s)
-  (seed, level, undoes) = (each(0..3), each(Level.all), each(false, true))
+  (seed, level, uses_undo) = (each(0..3), each(Level.all), each(false, true))
   var unbroken = Match(seed, level, 2), rng = random.new(seed), saved = encode(unbroken)
   while not unbroken.is_over() {
     var resumed = decode(saved) else panic("it reads back")
@@ -14,7 +14,7 @@ test "a match that's saved and read back after every line goes on as one that ne
     view = unbroken.view()
     line = if view.phase == :over {
       "next"
-    } else if undoes {
+    } else if uses_undo {
       players.hasty(view, edit rng)
     } else {
       players.clumsy(view, edit rng)

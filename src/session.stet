@@ -189,11 +189,12 @@ fn Session.play_watched(edit self, move: Move) {
     belongs_to(ending, move, @game.melds)
   }
 
-  // An accepted move only makes it forget the ending if it undoes that meld.
+  // An accepted move only makes the ending lapse if it spends a card like one of that meld's, or
+  // steals the dance that the meld was for.
   claim if succeeds and move != :take_back {
     had = old @computer.tells.ending
-    is_undone = had is some(ending) and undoes(move, old @game.melds, ending)
-    @computer.tells.ending == if is_undone { none } else { had }
+    has_lapsed = had is some(ending) and makes_lapse(move, old @game.melds, ending)
+    @computer.tells.ending == if has_lapsed { none } else { had }
   }
 
   // Taking back a lay restores the ending from before it, unless a meld has been rejected since.
@@ -222,7 +223,7 @@ spec fn belongs_to(ending: Ending, move: Move, melds: [Meld]) -> Bool {
   } and if move is :splice(at, _) { ending.dance == at } else { ending.dance is none }
 }
 
-spec fn undoes(move: Move, melds: [Meld], ending: Ending) -> Bool {
+spec fn makes_lapse(move: Move, melds: [Meld], ending: Ending) -> Bool {
   (move is :splice(at, _) and ending.dance == at) or any face: Face {
     ending.put_in.count_of(face) > 0 and copies(spent(move, melds), face) > 0
   }

@@ -53,7 +53,7 @@ pub fn announcement(start: Str, run: [Card]) -> List<Text> { wrap(start, titles(
 pub fn letter(at: Size) -> Char { Char(u8(at) + 'a') }
 
 // A card shows where it takes the dancers from home, with a dot for each who stays put.
-fn face(card: Card) -> List<Text> {
+fn picture(card: Card) -> List<Text> {
   after = card.figure.rearrange(home)
   List.filled_by(6, at => if after[at] == home[at] { "." } else { "{after[at]}" })
 }
@@ -61,7 +61,7 @@ fn face(card: Card) -> List<Text> {
 pub fn hand(held: [Card]) -> List<Text> {
   panels = List.filled_by(held.size, at => Panel {
     caption: "{letter(at)} {held[at].title()}",
-    marks: face(held[at]),
+    marks: picture(held[at]),
   })
 
   ["Your hand:"] + side_by_side(panels)

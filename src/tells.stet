@@ -94,8 +94,8 @@ pub fn Tells.note(edit self, sighting: Sighting) {
 
 fn Tells.forget(edit self, gone: [Face]) {
   claim if old @ending is some(had) {
-    is_undone = any face: Face { had.put_in.count_of(face) > 0 and gone.count_of(face) > 0 }
-    @ending == if is_undone { none } else { had }
+    has_lapsed = any face: Face { had.put_in.count_of(face) > 0 and gone.count_of(face) > 0 }
+    @ending == if has_lapsed { none } else { had }
   }
 
   @held = less(@held, gone)

@@ -1,5 +1,5 @@
 // One deal as a conversation: each line from the player gets some lines in reply.
-part fair_play, taking_back
+part fair_play, undo_proofs
 
 import ./cards { Card, Face, copies, faces, less }
 import ./commands { Mistake }

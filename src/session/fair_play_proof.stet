@@ -59,18 +59,6 @@ proof fn same_sightings(move: Move, view: View, other_move: Move, other_view: Vi
   }
 }
 
-type Outcome = accepted | rejected | refused
-
-fn Session.outcome(edit self, move: Move) -> Outcome {
-  proved require @is_back_with_human()
-
-  @play_watched(move) catch e {
-    return if e is NotADance(_) { :rejected } else { :refused }
-  }
-
-  :accepted
-}
-
 spec fn look_alike(a: Card, b: Card) -> Bool { a.figure == b.figure and a.hops == b.hops }
 
 spec fn runs_look_alike(a: [Card], b: [Card]) -> Bool {

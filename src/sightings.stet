@@ -8,7 +8,8 @@ import ./splices { is_woven_into }
 pub type Sighting =
   | drew(passed_over: Face?)
   | took(Face)
-  | played(List<Face>, stolen: Size?)
+  | laid(List<Face>)
+  | stole(from_hand: List<Face>, dance: Size)
   | took_back(List<Face>)
   | showed(List<Face>, Ending?)  // in a meld that was rejected
   | discarded(Face)
@@ -26,7 +27,8 @@ pub fn accepted(move: Move, before: View) -> Sighting {
   match move {
     :draw => :drew(top)
     :pick_up => :took(top else panic("a card was picked up"))
-    :lay(_) | :splice(_, _) => :played(from_hand(move, before), target(move))
+    :lay(_) => :laid(from_hand(move, before))
+    :splice(at, _) => :stole(from_hand(move, before), at)
     :take_back => :took_back(faces(before.melds[before.melds.size - 1].dance.cards))
     :discard(card) => :discarded(card.face())
   }

@@ -59,27 +59,19 @@ pub fn Tells.note(edit self, sighting: Sighting) {
   }
 
   match sighting {
-    :played(_, none) => @earlier_endings.push(@ending)
-    :took_back(_) => if @earlier_endings.pop() is some(earlier) { @ending = earlier }
-    :drew(_) | :took(_) | :played(_, some(_)) | :showed(_, _) | :discarded(_) =>
-      @earlier_endings.clear()
-  }
-
-  match sighting {
+    :laid(gone) => return @note_lay(gone)
+    :took_back(returned) => return @note_take_back(returned)
     :drew(passed_over) => if passed_over is some(face) { _ = @collected.swap_remove(face.figure) }
     :took(face) => {
       @held.push(face)
       @collected.add(face.figure)
     }
-    :played(gone, stolen) => {
+    :stole(gone, dance) => {
       @forget(gone)
 
       // The dance was the computer's, so it can't change until the human steals it.
-      if stolen is not none and @ending is some(ending) and ending.dance == stolen {
-        @ending = none
-      }
+      if @ending is some(ending) and ending.dance == dance { @ending = none }
     }
-    :took_back(returned) => @held.extend(returned)
     :showed(shown, ending) => {
       // A card that looks like one that was seen before may be that same card.
       @held.append(less(shown, @held))
@@ -90,6 +82,20 @@ pub fn Tells.note(edit self, sighting: Sighting) {
       _ = @collected.swap_remove(face.figure)
     }
   }
+
+  // After anything but a lay or an undo, the earlier lays stand, or their endings are out of date.
+  @earlier_endings.clear()
+}
+
+fn Tells.note_lay(edit self, gone: [Face]) {
+  // This comes first, since forgetting the cards can make the ending lapse.
+  @earlier_endings.push(@ending)
+  @forget(gone)
+}
+
+fn Tells.note_take_back(edit self, returned: [Face]) {
+  @held.extend(returned)
+  if @earlier_endings.pop() is some(earlier) { @ending = earlier }
 }
 
 fn Tells.forget(edit self, gone: [Face]) {

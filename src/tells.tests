@@ -17,7 +17,7 @@ test "picking up a card shows a need for its partner, and for its figure" {
 test "a need fades once the card is played and its figure is passed over" {
   var tells = Tells()
   tells.note(:took(face_of("middles/1")))
-  tells.note(:played(faces_of("middles/1 middles/3"), none))
+  tells.note(:laid(faces_of("middles/1 middles/3")))
   expect tells.need(face_of("middles/3"), []) == :collects_figure
 
   tells.note(:drew(face_of("middles/2")))
@@ -68,10 +68,7 @@ test "look-alikes only count as two if they're shown together, or the second is 
   expect tells.held.size == 3
 
   tells.note(
-    each(
-      Sighting.discarded(face_of("middles/3")),
-      Sighting.played(faces_of("middles/1 middles/3"), none),
-    )
+    each(Sighting.discarded(face_of("middles/3")), Sighting.laid(faces_of("middles/1 middles/3")))
   )
   expect tells.held == faces_of("middles/3 middles/3")
 }
@@ -132,7 +129,7 @@ test "however many cards were shown, each card that would mend their meld is nee
 test "a lay that's taken back is remembered, on top of any look-alike that was seen" {
   var tells = Tells()
   tells.note(:took(face_of("middles/1")))
-  tells.note(:played(faces_of("middles/1 middles/3"), none))
+  tells.note(:laid(faces_of("middles/1 middles/3")))
   tells.note(:showed(faces_of("middles/3"), none))
   tells.note(:took_back(faces_of("middles/1 middles/3")))
   expect tells.held == faces_of("middles/3 middles/1 middles/3")

@@ -63,7 +63,16 @@ fn Session.play_watched(edit self, move: Move) {
     fail rejected
   }
 
-  @computer.tells.note(sightings.accepted(move, before))
+  seen = sightings.accepted(move, before)
+
+  // Without this step, the claim on when an ending lapses needs a much longer search.
+  prove if seen is :laid(gone) | :stole(gone, _) {
+    every face: Face {
+      gone.count_of(face) == copies(spent(move, before.melds), face)
+    }
+  }
+
+  @computer.tells.note(seen)
 }
 
 spec fn Session.remembered(self, face: Face) -> Int { @computer.tells.held.count_of(face) }

@@ -2,14 +2,15 @@
 import ./cards { Card }
 import ./game { Move, View }
 
-pub type Command =
+// Only a match has a score sheet and a next deal. The rest is for the deal that's on the table.
+pub type Command = for_deal(DealCommand) | score | next
+
+pub type DealCommand =
   | move(Move)
   | rehearse(List<Card>)
   | rehearse_splice(meld: Size, woven: List<Card>)
   | hint
   | look
-  | score
-  | next
   | help
   | rules
   | quit
@@ -24,13 +25,17 @@ pub table Mistake | message: Str {
   no_such_gap     | "Follow each card's letter with a gap of that dance, as in: splice 1 c0 f1"
 }
 
-fn simplified(line: Str) -> Text { line.lower_ascii().replace(",", " ") }
-
-pub fn is_quit(line: Str) -> Bool { simplified(line).trim() is "quit" | "q" }
-
 pub fn parse(line: Str, view: View) -> Command {
-  plain = simplified(line)
+  plain = line.lower_ascii().replace(",", " ")
   words = plain.words().list()
+  match words {
+    ["score"] => :score
+    ["next" | "n"] => :next
+    else => :for_deal(parse_for_deal(words, view))
+  }
+}
+
+fn parse_for_deal(words: [Str], view: View) -> DealCommand {
   match words {
     [] | ["look"] => :look
     ["draw" | "d"] => :move(:draw)
@@ -48,17 +53,15 @@ pub fn parse(line: Str, view: View) -> Command {
     }
     ["try", ..] => parse_rehearsal(words[1..], view)
     ["hint"] => :hint
-    ["score"] => :score
-    ["next" | "n"] => :next
     ["help" | "?"] => :help
     ["rules"] => :rules
-    [word] if is_quit(word) => :quit
+    ["quit" | "q"] => :quit
     else => fail Mistake.unknown_command
   }
 }
 
 // Before the draw, the top discard can be tried too, by the letter that it would get.
-fn parse_rehearsal(words: [Str], take view: View) -> Command {
+fn parse_rehearsal(words: [Str], take view: View) -> DealCommand {
   if view.phase == :drawing and view.top_discard is some(card) { view.hand.push(card) }
 
   if words.first() is some(first) and first[0].is_digit() {

@@ -15,20 +15,15 @@ fn typed(line: Str) -> Command {
 
 test "cards are named by letter, in order" {
   expect typed(each("lay c a", "l ca", "  LAY C, A "))
-    == :move(:lay(run_of("circle_left/3 middles/1")))
-  expect typed("x b") == :move(:discard(card_of("half_hey/2")))
-  expect typed("try b") == :rehearse(run_of("half_hey/2"))
+    == :for_deal(:move(:lay(run_of("circle_left/3 middles/1"))))
+  expect typed("x b") == :for_deal(:move(:discard(card_of("half_hey/2"))))
+  expect typed("try b") == :for_deal(:rehearse(run_of("half_hey/2")))
 }
 
 test "a splice puts each card in its gap" {
   woven = run_of("half_hey/2 cross_over/1 cross_over/3 circle_left/3 middles/1")
-  expect typed("splice 1 c2 b0 a2") == :move(:splice(0, woven))
-  expect typed("try 1 c2 b0 a2") == :rehearse_splice(0, woven)
-}
-
-test "the lines that end the program are those that are read as quit" {
-  line = each("", " ", ",", "\t", "\r", "x ") + each("q", "QUIT", "qu", "") + each("", ", ", " q")
-  expect is_quit(line) == ((typed(line) catch _ { Command.look }) == :quit)
+  expect typed("splice 1 c2 b0 a2") == :for_deal(:move(:splice(0, woven)))
+  expect typed("try 1 c2 b0 a2") == :for_deal(:rehearse_splice(0, woven))
 }
 
 test "each kind of mistyped line is told from the others" {

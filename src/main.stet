@@ -1,6 +1,5 @@
 import cli
 import io
-import ./commands
 import ./computer { Level }
 import ./help
 import ./matches { DealCount, Match, has_enough_seeds }
@@ -56,8 +55,8 @@ fn play(options: Options) {
   while not the_match.is_over() {
     typed = input.read_line()?.utf8_lossy() else "quit"
     reply = the_match.respond(typed)
-    save_and_show(the_match, edit file, reply)
-    if commands.is_quit(typed) { break }
+    save_and_show(the_match, edit file, reply.lines)
+    if reply.has_quit { break }
   }
 }
 

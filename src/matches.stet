@@ -1,7 +1,7 @@
 // A match of several deals, as a conversation. A single game is a match of one deal, which never
 // mentions that it's a match.
 import bytes { Bytes }
-import ./commands
+import ./commands { Command, Mistake }
 import ./computer { Level }
 import ./game { Player, View }
 import ./scores { Score }
@@ -43,7 +43,10 @@ pub fn Match.opening(self) -> List<Text> {
   if @deals == 1 { @deal.look() } else { [@heading()] + @deal.look() + @closing_lines() }
 }
 
-pub fn Match.respond(edit self, line: Str) -> List<Text> {
+pub data Reply { lines: List<Text>, has_quit: Bool = false }
+
+// This is the only place where a typed line is read.
+pub fn Match.respond(edit self, line: Str) -> Reply {
   proved require not @is_over()
   claim @seed == old @seed and @deals == old @deals and @level() == (old self).level()
 
@@ -51,28 +54,45 @@ pub fn Match.respond(edit self, line: Str) -> List<Text> {
   claim if not (old @deal).is_finished() { @earlier == old @earlier }
   claim if (old @deal).is_finished() { identical(self, old self) or @follows(old self) }
 
-  // A deal that's under way only changes as a single game would, for the same line.
-  claim Session.respond.calls.size <= 1
-  claim before Session.respond(deal, typed) { identical(deal, old @deal) and typed == line }
-  claim every Session.respond(deal, _) returned _ { identical(@deal, deal) }
-  claim if not (old @deal).is_finished() and Session.respond never called {
-    identical(self, old self)
+  // A deal that's under way only changes by obeying the command that's read, once. So it changes as
+  // a single game would, and a slip of typing changes nothing.
+  claim Session.obey.calls.size <= 1
+  claim before Session.obey(deal, obeyed) {
+    identical(deal, old @deal)
+      and commands.parse(line, (old self).view()) returns :for_deal(typed)
+      and obeyed == typed
   }
 
-  if @deals == 1 { return @deal.respond(line) }
+  claim every Session.obey(deal, _) returned _ { identical(@deal, deal) }
+  claim if not (old @deal).is_finished() and Session.obey never called {
+    identical(self, old self) and not (commands.parse(line, (old self).view()) returns :for_deal(_))
+  }
 
   command = commands.parse(line, @view()) catch mistake {
     is_too_late = @deal.is_finished() and mistake != :unknown_command
-    return [if is_too_late { deal_is_over } else { mistake.message }]
+    return Reply { lines: [if is_too_late { deal_is_over } else { mistake.message }] }
+  }
+
+  Reply { lines: @obey(command), has_quit: command == :for_deal(:quit) }
+}
+
+fn Match.obey(edit self, command: Command) -> List<Text> {
+  proved require not @is_over()
+
+  if @deals == 1 {
+    :for_deal(wanted) = command else return [Mistake.unknown_command.message]
+    return @deal.obey(wanted)
   }
 
   match command {
-    :move(_) | :rehearse(_) | :rehearse_splice(_, _) | :hint if @deal.is_finished() => [
-      deal_is_over,
-    ]
-    :move(_) | :look => @deal.respond(line) + @closing_lines()
-    :rehearse(_) | :rehearse_splice(_, _) | :hint | :help | :rules => @deal.respond(line)
-    :quit => @deal.respond(line) + @sheet()
+    :for_deal(wanted) => match wanted {
+      :move(_) | :rehearse(_) | :rehearse_splice(_, _) | :hint if @deal.is_finished() => [
+        deal_is_over,
+      ]
+      :move(_) | :look => @deal.obey(wanted) + @closing_lines()
+      :rehearse(_) | :rehearse_splice(_, _) | :hint | :help | :rules => @deal.obey(wanted)
+      :quit => @deal.obey(wanted) + @sheet()
+    }
     :score => @sheet()
     :next => if @deal.is_finished() { @next_deal() } else { ["Finish this deal first."] }
   }

@@ -1,11 +1,19 @@
 import random
 import ./players { play_by_hints }
 
+// Types a line into one deal, by way of the single game that has it on the table.
+pub fn reply_to(edit deal: Session, line: Str) -> List<Text> {
+  var single = Match { seed: 0, deals: 1, earlier: [], deal }
+  reply = single.respond(line)
+  deal = single.deal
+  reply.lines
+}
+
 test "a deal ends with its verdict, the sheet and a prompt, and look shows them again" {
   var playing = Match(1, :fool, 3)
   expect playing.opening() == ["Deal 1 of 3. You lead."] + Session(1, :fool).look()
-  expect playing.respond("score") == ["Match: you 0, the Fool 0, after 0 of 3 deals."]
-  expect playing.respond("next") == ["Finish this deal first."]
+  expect playing.respond("score").lines == ["Match: you 0, the Fool 0, after 0 of 3 deals."]
+  expect playing.respond("next").lines == ["Finish this deal first."]
 
   reply = play_by_hints(edit playing)
   expect reply.last_items(4) == [
@@ -15,7 +23,7 @@ test "a deal ends with its verdict, the sheet and a prompt, and look shows them 
     "next or quit?",
   ]
 
-  shown = playing.respond("look")
+  shown = playing.respond("look").lines
   expect shown[1].starts_with("=== The music stops.") and reply.last_items(shown.size) == shown
   expect not playing.is_over()
 }
@@ -27,16 +35,16 @@ test "between deals, no move, try or hint is heard, however it's mistyped" {
   for line in [
     "draw", "t", "x z", "x a", "x", "lay a b", "lay aa", "l", "s 99 a0", "s 1 a", "hint",
   ] {
-    expect playing.respond(line) == ["This deal is over. Type next."]
+    expect playing.respond(line).lines == ["This deal is over. Type next."]
   }
 
   for line in ["try", "try a", "try 1 a0", "try z"] {
-    expect playing.respond(line) == ["This deal is over. Type next."]
+    expect playing.respond(line).lines == ["This deal is over. Type next."]
   }
 
   for line in ["caper", "help", "rules"] {
     var single = Session(1, :fool)
-    expect playing.respond(line) == single.respond(line)
+    expect playing.respond(line).lines == reply_to(edit single, line)
   }
 
   expect playing == before
@@ -45,22 +53,22 @@ test "between deals, no move, try or hint is heard, however it's mistyped" {
 test "the rival leads the second deal, which has the cards of the next seed" {
   var playing = Match(1, :fool, 3)
   _ = play_by_hints(edit playing)
-  expect playing.respond(each("next", "n"))
+  expect playing.respond(each("next", "n")).lines
     == [
       "Deal 2 of 3. The Fool leads.",
       "The Fool takes Circle Left/2.",
       "The Fool dances them home in 1 bar: Circle Right/2, Circle Left/2",
       "The Fool discards Circle Left/1.",
-    ] + playing.respond("look")
+    ] + playing.respond("look").lines
   expect playing.deal.view().hand == Session(2, :fool).view().hand
-  expect playing.respond("look").last() == "draw (55 in the stock) or take (Circle Left/1)?"
+  expect playing.respond("look").lines.last() == "draw (55 in the stock) or take (Circle Left/1)?"
 
   sheet: List<Text> = [
     "Deal 1: you 6, the Fool 16.",
     "Match: you 6, the Fool 16, after 1 of 3 deals.",
   ]
-  expect playing.respond("score") == sheet
-  expect playing.respond("quit")
+  expect playing.respond("score").lines == sheet
+  expect playing.respond("quit").lines
     == ["You hang up your bells. You have 0 bars and the Fool has 1."] + sheet
 }
 
@@ -98,10 +106,18 @@ test "a match can be a tie" {
 test "a single game has no score or next" {
   var playing = Match(1, :fool, 1)
   expect playing.opening() == Session(1, :fool).look()
-  expect playing.respond(each("score", "next", "n"))
+  expect playing.respond(each("score", "next", "n")).lines
     == ["I don't know that command. Type help for a list."]
   expect play_by_hints(edit playing).last() == "The Fool wins by 10 bars."
   expect playing.is_over()
+}
+
+test "the lines that end the program are quit and q, however they're spaced" {
+  line = each("", " ", ",", "\t", "\r", "x ") + each("q", "QUIT", "qu", "") + each("", ", ", " q")
+  var playing = Match(1, :fool, each(1, 2))
+  reply = playing.respond(line)
+  expect reply.has_quit == (line.lower_ascii().replace(",", " ").trim() is "quit" | "q")
+  expect reply.has_quit == reply.lines[0].starts_with("You hang up your bells.")
 }
 
 // The human's bars and the rival's, as the final table gives them.
@@ -122,16 +138,16 @@ test "each deal of a long match plays as it would alone, and is counted once" {
     var alone = Session(seed + number - 1, level, if number % 2 == 0 { :computer } else { :human })
     first_turn = alone.computer_turn()
     if number > 1 {
-      expect playing.respond("next")[1..] == first_turn + alone.look()
+      expect playing.respond("next").lines[1..] == first_turn + alone.look()
     }
 
     expect playing.deal == alone
 
     while not alone.is_finished() {
-      expect playing.respond("next") == ["Finish this deal first."]
-      expect playing.respond("score")[..number - 1] == deal_lines
+      expect playing.respond("next").lines == ["Finish this deal first."]
+      expect playing.respond("score").lines[..number - 1] == deal_lines
       line = players.clumsy(alone.view(), edit rng)
-      expect playing.respond(line).starts_with(alone.respond(line))
+      expect playing.respond(line).lines.starts_with(reply_to(edit alone, line))
     }
 
     bars = printed_bars(alone.look())
@@ -139,7 +155,7 @@ test "each deal of a long match plays as it would alone, and is counted once" {
     deal_lines.push("Deal {number}: you {bars.0}, the {level.title} {bars.1}.")
     total = "Match: you {yours}, the {level.title} {theirs}, after {number} of {deals} deals."
     for line in ["look", "x a", "look"] { _ = playing.respond(line) }
-    expect playing.respond("score") == deal_lines + [total]
+    expect playing.respond("score").lines == deal_lines + [total]
     expect playing.is_over() == (number == deals)
   }
 }
@@ -150,16 +166,16 @@ test "between deals undo is too late, and the next deal has nothing to take back
     for line in ["draw", "x a"] { _ = playing.respond(line) }
   }
 
-  expect playing.respond(each("undo", "u")) == ["This deal is over. Type next."]
-  expect playing.respond("undo 2") == ["I don't know that command. Type help for a list."]
+  expect playing.respond(each("undo", "u")).lines == ["This deal is over. Type next."]
+  expect playing.respond("undo 2").lines == ["I don't know that command. Type help for a list."]
   _ = playing.respond("next")
   before = playing
-  expect playing.respond("undo") == ["There's no lay to take back."]
+  expect playing.respond("undo").lines == ["There's no lay to take back."]
   expect playing == before
 }
 
 test "in a match, score and next don't get in the way of undo" {
   var playing = Match(4, :fool, 2)
   for line in ["draw", "lay e h", "score", "next"] { _ = playing.respond(line) }
-  expect playing.respond("undo")[0] == "You take back dance 1: Circle Right/1, Circle Left/3"
+  expect playing.respond("undo").lines[0] == "You take back dance 1: Circle Right/1, Circle Left/3"
 }

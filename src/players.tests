@@ -2,14 +2,14 @@
 import random
 import ./game { View }
 import ./hints
-import ./matches { Match }
+import ./matches { Match, reply_to }
 import ./session { Session }
 import ./show
 
 // A game against the Fool, once these lines have been typed.
 pub fn after_typing(seed: Int, lines: [Str]) -> Session {
   var session = Session(seed, :fool)
-  for line in lines { _ = session.respond(line) }
+  for line in lines { _ = reply_to(edit session, line) }
   session
 }
 
@@ -22,12 +22,12 @@ pub fn following(hint: Str, spare_letter: Str = "a") -> Text {
 }
 
 // Asks for a hint and follows it, so it knows only what's printed.
-pub fn by_hints(take session: Session) -> Text { following(session.respond("hint")[0]) }
+pub fn by_hints(take session: Session) -> Text { following(reply_to(edit session, "hint")[0]) }
 
 // Follows the hints in a match, and returns the reply that ends the deal.
 pub fn play_by_hints(edit playing: Match) -> List<Text> {
   loop {
-    reply = playing.respond(following(playing.respond("hint")[0]))
+    reply = playing.respond(following(playing.respond("hint").lines[0])).lines
     if reply.any(said => said.starts_with("=== The music stops.")) { return reply }
   }
 }
@@ -76,7 +76,9 @@ pub fn near_missing(take session: Session, edit rng: random.Rng) -> Text {
   if view.phase == :playing and rng.below(3) == 0 {
     for _ in 0..20 {
       line = any_meld(view, edit rng, most: 7)
-      if session.respond(as_rehearsal(line)).any(said => said.starts_with("Ending")) { return line }
+      if reply_to(edit session, as_rehearsal(line)).any(said => said.starts_with("Ending")) {
+        return line
+      }
     }
   }
 

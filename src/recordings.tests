@@ -3,6 +3,7 @@ import random
 import ./commands
 import ./computer { Level }
 import ./game { Move, Player }
+import ./matches { reply_to }
 import ./onlooker { is_rejection }
 import ./players
 import ./session { Session, game_of }
@@ -32,7 +33,7 @@ pub fn whole_game(
   while not session.is_finished() {
     before = session
     line = next_line(style, before, edit rng)
-    reply = session.respond(line)
+    reply = reply_to(edit session, line)
     was_move = game_of(session) != game_of(before) or is_rejection(reply)
     move: Move? = if was_move { move_in(line, before) } else { none }
     exchanges.push(Exchange { before, line, reply, after: session, move })
@@ -52,6 +53,7 @@ fn next_line(style: Style, session: Session, edit rng: random.Rng) -> Text {
 }
 
 pub fn move_in(line: Str, session: Session) -> Move {
-  :move(move) = commands.parse(line, session.view()) else panic("only a move changes the game")
+  :for_deal(:move(move)) =
+    commands.parse(line, session.view()) else panic("only a move changes the game")
   move
 }

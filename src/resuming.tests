@@ -97,14 +97,14 @@ test "a match that's left after every line gets the same replies" with scenarios
         waiting = if unbroken.view().phase == :over {
           ["draw", "x z", "hint", "next", "score"]
         } else {
-          ["hint", players.following(unbroken.respond("hint")[0])]
+          ["hint", players.following(unbroken.respond("hint").lines[0])]
         }
       }
 
       line = waiting.remove(0)
       var expected = unbroken.opening()
-      expected.append(unbroken.respond(line))
-      if not unbroken.is_over() { expected.append(unbroken.respond("quit")) }
+      expected.append(unbroken.respond(line).lines)
+      if not unbroken.is_over() { expected.append(unbroken.respond("quit").lines) }
       expect run_command("--save m", input: "{line}\nquit\n")
         == CommandResult { stdout: "DANCE THEM HOME (seed 1)\nResumed.\n{as_printed(expected)}" }
     }

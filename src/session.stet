@@ -1,8 +1,8 @@
-// One deal as a conversation: each line from the player gets some lines in reply.
+// One deal as a conversation: each command from the player gets some lines in reply.
 part session/fair_play_proof, session/undo_proofs, session/watching
 
 import ./cards { Card, Face, copies, faces, less }
-import ./commands { Mistake }
+import ./commands { DealCommand }
 import ./computer { Computer, Level, is_withholding }
 import ./dances { NotADance }
 import ./endings
@@ -56,40 +56,15 @@ pub fn Session.level(self) -> Level { @computer.level }
 
 pub fn Session.look(self) -> List<Text> { narration.whole_table(@view(), @rival()) }
 
-pub fn Session.respond(edit self, line: Str) -> List<Text> {
+pub fn Session.obey(edit self, command: DealCommand) -> List<Text> {
   proved require @is_back_with_human()
   claim @is_back_with_human()
   claim @level() == (old self).level()
   claim if (old self).is_finished() { identical(self, old self) }
+  claim if Session.play_watched failed _ { identical(@game, old @game) }
 
-  // Each line is obeyed once, and nothing else changes the game.
-  claim Session.obey.calls.size == 1
-  claim before Session.obey(session, obeyed) { identical(session, old self) and obeyed == line }
-  claim every Session.obey(session, _) returned _ { identical(self, session) }
-
-  // The game and the memory are never reset, and only change by way of these two functions.
-  claim never uses Game.deal
-  claim never uses Tells.new
-  claim never uses Tells.note except [Session.play_watched]
-  claim never uses Game.play except [Session.play_watched, Session.computer_move]
-
-  @obey(line) catch e {
-    match e {
-      Mistake(mistake) => [mistake.message]
-      Refusal(refusal) => [narration.refusal(refusal)]
-    }
-  }
-}
-
-fn Session.obey(edit self, line: Str) -> List<Text> {
-  proved require @is_back_with_human()
-  claim @is_back_with_human()
-  claim @level() == (old self).level()
-  claim if (old self).is_finished() { identical(self, old self) }
-  claim if fails or Session.play_watched failed _ { identical(@game, old @game) }
-
-  // The move that's read is put to the rules, once, in the game as it stood.
-  claim if commands.parse(line, (old self).view()) returns :move(move) {
+  // A move is put to the rules, once, in the game as it stood.
+  claim if command is :move(move) {
     Session.play_watched.calls.size == 1 and Session.play_watched(move: move) called
   }
 
@@ -100,18 +75,23 @@ fn Session.obey(edit self, line: Str) -> List<Text> {
     session.game.turn == :computer or identical(self, session)
   }
 
-  // Rehearsals, hints and slips of typing change nothing, and the computer doesn't see them.
-  claim if not (commands.parse(line, (old self).view()) returns :move(_)) {
+  // Rehearsals, hints and the rest change nothing, and the computer doesn't see them.
+  claim if command is not :move(_) {
     identical(@game, old @game) and identical(@computer, old @computer)
   }
 
-  match commands.parse(line, @view()) {
-    :move(move) => @human_move(move)
+  // The game and the memory are never reset, and only change by way of these two functions.
+  claim never uses Game.deal
+  claim never uses Tells.new
+  claim never uses Tells.note except [Session.play_watched]
+  claim never uses Game.play except [Session.play_watched, Session.computer_move]
+
+  match command {
+    :move(move) => @human_move(move) catch Refusal(refusal) { [narration.refusal(refusal)] }
     :rehearse(run) => narration.lay_rehearsal(run)
     :rehearse_splice(at, woven) => narration.splice_rehearsal(@game.melds[at], woven)
     :hint => [hints.hint(@view())]
     :look => @look()
-    :score | :next => fail Mistake.unknown_command  // Only a match has these.
     :help => [help.commands]
     :rules => [help.rules()]
     :quit => ["You hang up your bells. {show.score(@view(), @rival())}"]

@@ -1,4 +1,5 @@
 import ./cards { faces }
+import ./matches { reply_to }
 import ./onlooker { is_rejection }
 import ./players { after_typing }
 
@@ -19,7 +20,7 @@ pub fn ending_after(take session: Session, moves: [Move]) -> Ending? {
 // Follows a hint, which has to be a move that's accepted.
 fn take_hint(edit session: Session) -> List<Text> {
   before = session.game
-  reply = session.respond(players.by_hints(session))
+  reply = reply_to(edit session, players.by_hints(session))
   expect session.game != before
   reply
 }
@@ -51,17 +52,17 @@ test "the computer sees a rejected meld, but not a rehearsal" {
   var session = after_typing(1, ["draw", "try a b"])
   expect session.computer.tells.held == []
 
-  _ = session.respond("lay a b")
+  _ = reply_to(edit session, "lay a b")
   expect session.computer.tells.held == faces(session.view().hand[..2])
 }
 
 test "the computer can't tell which of two look-alikes was discarded" {
   var first = Session(194, each(Level.all))
-  _ = first.respond("take")
+  _ = reply_to(edit first, "take")
   expect first.view().hand[0].title() == first.view().hand[7].title()
 
   var second = copy first
-  expect first.respond("discard a") == second.respond("discard h")
+  expect reply_to(edit first, "discard a") == reply_to(edit second, "discard h")
   expect first.computer == second.computer
 }
 
@@ -75,19 +76,19 @@ test "a refused move says why, changes nothing and shows the computer nothing" {
   )
   var session = after_typing(1, typed.lines())
   before = session
-  expect session.respond(line) == [reason]
+  expect reply_to(edit session, line) == [reason]
   expect session == before
 }
 
 test "the top discard can be tried before it's taken" {
   var session = Session(1, :fool)
-  expect session.respond("try h")[0].ends_with("> Circle Left/3")
+  expect reply_to(edit session, "try h")[0].ends_with("> Circle Left/3")
   expect session.game == Game.deal(1)
 }
 
 test "rehearsing a splice warns if the dance is your own" {
   var session = after_typing(1, ["draw", "lay c e f"])
-  expect session.respond("try 1 a0").last() == "That dance is yours already."
+  expect reply_to(edit session, "try 1 a0").last() == "That dance is yours already."
 }
 
 test "a rejected meld whose ending nobody could play counts as one without an ending" {
@@ -95,7 +96,7 @@ test "a rejected meld whose ending nobody could play counts as one without an en
     each((24, "lay a b d c f g h", "lay abcdefgh"), (147, "lay d", "lay d e h"))
   var session = after_typing(seed, ["draw", earlier])
   expect session.computer.tells.ending is not none
-  expect is_rejection(session.respond(line)) and session.computer.tells.ending is none
+  expect is_rejection(reply_to(edit session, line)) and session.computer.tells.ending is none
 }
 
 type Small = Int where 0 <= it <= 8
@@ -109,7 +110,7 @@ type Step =
   | discard(Small)
 
 fn take_step(edit session: Session, step: Step) -> List<Text> {
-  session.respond(match step {
+  reply_to(edit session, match step {
     :hinted => return take_hint(edit session)
     :draw => "draw"
     :pick_up => "take"

@@ -5,6 +5,7 @@ import ./computer { Computer, Level }
 import ./figures { Figure }
 import ./game { Game, Meld, Move, Player, View }
 import ./helpers { playable_ending }
+import ./matches { reply_to }
 import ./onlooker { Onlooker, is_no_more_than, is_rejection }
 import ./players { any_meld, as_rehearsal }
 import ./recordings { move_in, whole_game }
@@ -91,11 +92,12 @@ test "in whole games, an ending is suggested just when it would make the meld le
         expected =
           ending.map(card => "Ending with {card.title()} would bring them home on the bar.")
         var trial = copy step.before
-        rehearsed = trial.respond(as_rehearsal(line))
+        rehearsed = reply_to(edit trial, as_rehearsal(line))
         expect rehearsed.first_where(said => said.starts_with("Ending")) == expected
 
         if view.phase == :drawing { continue }
-        expect trial.respond(line).first_where(said => said.starts_with("Ending")) == expected
+        expect reply_to(edit trial, line).first_where(said => said.starts_with("Ending"))
+          == expected
         if ending is none { continue }
         if move is :lay(_) { lays += 1 } else { steals += 1 }
       }
@@ -117,8 +119,8 @@ test "in whole games, a rehearsal foretells what the real meld would do" {
       for _ in 0..10 {
         line = any_meld(view, edit rng)
         var trial = copy step.before
-        rehearsed = trial.respond(as_rehearsal(line))
-        reply = trial.respond(line)
+        rehearsed = reply_to(edit trial, as_rehearsal(line))
+        reply = reply_to(edit trial, line)
         if game_of(trial) != game_of(step.before) {
           expect rehearsed.last_items(2) is ["All six are home.", timing]
             and timing.contains("fill")
@@ -171,7 +173,7 @@ test "in whole games, it makes no difference which of two look-alikes is played"
     var twin = Session(seed, :fool)
     for step in whole_game(seed, :clumsy) {
       twin_line = with_other_copies(step.line, step.before.view().hand, twin.view().hand)
-      expect rivals_moves(twin.respond(twin_line)) == rivals_moves(step.reply)
+      expect rivals_moves(reply_to(edit twin, twin_line)) == rivals_moves(step.reply)
       expect computer_of(twin) == computer_of(step.after)
       if step.after.is_finished() and game_of(twin) != game_of(step.after) { differing_games += 1 }
     }

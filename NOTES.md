@@ -13,8 +13,8 @@
 8. The computer never discards a card that I seem to need more than one that it keeps.
 9. An ending is only named if some hand of at most eight cards from the deck could make that meld
    with it.
-10. After `undo`, the dances, the scores and my hand are exactly as they were before that lay, and my
-    rival holds back the same named ending as if I had never made it. `undo` never takes back
+10. After `undo`, the dances, the scores and my hand are exactly as they were before that lay, and
+    my rival holds back the same named ending as if I had never made it. `undo` never takes back
     anything that my rival did, and never shows me a card that I hadn't seen.
 11. Every rule of a single game holds in each deal of a match, whoever leads. The match's totals are
     the bars of its finished deals, each counted once.
@@ -23,13 +23,11 @@
 
 ## Other rules that a player would notice
 **A deal**
-- The deck has 72 cards: eight figures, at one, two or three hops, in three copies each.
-- The game ends after the turn that empties the stock. Equal bars are a tie, and cards left in a
-  hand cost nothing.
+- Equal bars are a tie, and cards left in a hand cost nothing.
 - You lead a single game. Whoever leads may get one turn more than the other.
 - You're warned whenever your turn and the computer's could empty the stock between them, which is
   from 16 cards before your draw, and 15 after it. So the warning usually comes a few turns early.
-- A dance has no least length, so a pair will do. Nobody can splice into their own dance.
+- Nobody can splice into their own dance.
 - Playing the last card of a hand ends the turn, with no discard.
 - A card that was just taken may be discarded again.
 - An unfinished dance of only Half Rounds is marked `(safe)` whoever owns it. A `splice` or `try`
@@ -37,9 +35,9 @@
   mistake, or a splice before you've drawn, doesn't get that line.
 - The rival's other unfinished dances have their gaps numbered, even once the game is over, and
   whether or not the cards for a steal are still to be had.
-- `undo` also takes back a finished or safe lay, one made after a steal, and one made before a splice
-  that was rejected or refused. With nothing to take back, even before your draw, the reply is
-  `There's no lay to take back.`
+- `undo` also takes back a finished or safe lay, one made after a steal, and one made before a
+  splice that was rejected or refused. With nothing to take back, even before your draw, the reply
+  is `There's no lay to take back.`
 - The end of input quits the game, with exit code 0.
 
 **Rejected melds**
@@ -82,7 +80,8 @@
   deal isn't on the sheet. `score` and `next` aren't commands in a single game.
 
 **Saved games**
-- A line that changes nothing, such as `quit`, writes nothing. A line whose save fails gets no reply.
+- A line that changes nothing, such as `quit`, writes nothing. A line whose save fails gets no
+  reply.
 - Resuming shows the title line, `Resumed.`, in a match the deal's opening line, and what `look`
   shows. A finished game shows the same, and exits with 0.
 - An empty file, or one that's cut short, counts as damaged. A save fails if anything has changed or
